@@ -1,0 +1,34 @@
+// The bridge's deck, which swings sideways like a mass on a damped spring. It has one way of
+// bending: most in the middle, and not at all at the banks. Units are metres, seconds and newtons.
+import math { tau }
+
+pub const span = 40.0
+pub const tick = 0.04               // The time that one step of the simulation covers.
+pub const natural_rate = 0.9 * tau  // In radians a second, and close to that of a stride.
+
+const mass = 22_000.0
+const damping_ratio = 0.03
+
+// The sideways motion of the middle of the span.
+pub data Deck { offset: F64 = 0.0, velocity: F64 = 0.0 }
+
+// How much of the middle's motion reaches this far from the near bank. A push there moves the deck
+// by the same share.
+pub fn share_at(position: F64) -> F64 {
+  along = position / span
+  if 0.0 < along < 1.0 { 4.0 * along * (1.0 - along) } else { 0.0 }
+}
+
+// How far the middle is swinging to each side.
+pub fn Deck.sway(self) -> F64 {
+  (@offset * @offset + (@velocity / natural_rate).powi(2)).sqrt()
+}
+
+// The deck a tick later. Moving half a tick on each side of the push adds no energy of its own.
+pub fn Deck.pushed(self, force: F64) -> Deck {
+  halfway = @offset + @velocity * tick / 2.0
+  spring = natural_rate * natural_rate * halfway
+  friction = 2.0 * damping_ratio * natural_rate * @velocity
+  velocity = @velocity + (force / mass - spring - friction) * tick
+  Deck { offset: halfway + velocity * tick / 2.0, velocity }
+}

@@ -1,0 +1,48 @@
+import math { tau }
+
+// Someone who marks time at one place, with a stride a little slower than the deck's swing.
+fn standing_at(position: F64, phase: F64) -> Walker {
+  Walker { ticket: 0, lane: 0, speed: 0.0, cadence: 0.85 * tau, footfall: 30.0, position, phase }
+}
+
+// The walker after 20 seconds on a deck that a machine swings by this much.
+fn after_swinging(start: Walker, sway: F64) -> Walker {
+  var walker = start
+  for step in 0..500 {
+    angle = natural_rate * tick * F64(step)
+    deck = Deck { offset: -sway * angle.cos(), velocity: sway * natural_rate * angle.sin() }
+    walker = walker.stepped(deck)
+  }
+
+  walker
+}
+
+test "a sway that's felt brings any two strides together" (first: u8, second: u8) {
+  one = after_swinging(standing_at(20.0, F64(first)), 0.05)
+  other = after_swinging(standing_at(12.0, F64(second)), 0.05)
+  expect one.is_in_step() and other.is_in_step()
+  expect (one.phase - other.phase).cos() > 0.99
+}
+
+test "people keep their own rhythm on land, and under a sway too slight to feel" (phase: u8) {
+  (position, sway) = each((20.0, 0.0), (20.0, 0.0079), (1.0, 0.05), (-2.0, 0.3), (41.0, 0.3))
+  start = standing_at(position, F64(phase))
+  walker = after_swinging(start, sway)
+  expect walker.phase.is_near(start.phase + 20.0 * start.cadence, 0.000001)
+  expect not walker.is_in_step()
+}
+
+test "feet push the deck to each side in turn, and only from on it" {
+  expect standing_at(20.0, tau / 4.0).push(Deck {}) == 30.0
+  expect standing_at(10.0, -tau / 4.0).push(Deck {}) == -22.5
+  expect standing_at(20.0, tau / 4.0).push(Deck { offset: 0.2 }) == 45.0
+  expect standing_at(each(-1.0, 41.0), tau / 4.0).push(Deck { offset: 0.2 }) == 0.0
+}
+
+test "a wild sway holds up everyone who hasn't arrived" {
+  wild = Deck { offset: 0.2 }
+  crossing = Walker { ..standing_at(20.0, 0.0), speed: 1.0 }
+  expect crossing.stepped(Deck {}).position == 20.04
+  expect 20.0 < crossing.stepped(wild).position < 20.004
+  expect Walker { ..crossing, position: 41.0 }.stepped(wild).position == 41.04
+}
