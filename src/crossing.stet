@@ -1,0 +1,48 @@
+// A crowd and the deck together. Every rerun, and both panels of the card, go through `step`.
+import ./deck { Deck }
+import ./walker { Walker }
+
+pub const duration = 1350  // In ticks, which is long enough for the last row to stroll across.
+pub const calm_sway = 0.01
+pub const wild_sway = 0.1
+pub const wild_headcount = 200
+
+pub type Crossing {
+  pub readonly walkers: List<Walker>,
+  pub readonly deck: Deck = Deck {},
+  pub readonly worst_sway: F64 = 0.0,
+  pub readonly most_in_step: Size = 0,
+}
+
+// Every crossing begins with the deck at rest.
+pub fn Crossing.new(crowd: [Walker]) -> Crossing { Crossing { walkers: copy crowd } }
+
+pub fn Crossing.step(edit self) {
+  deck = @deck
+  @deck = deck.pushed(@walkers.sum(walker => walker.push(deck)))
+  for edit walker in @walkers { walker = walker.stepped(deck) }
+
+  @worst_sway = max(@worst_sway, @deck.sway())
+  @most_in_step = max(@most_in_step, @in_step())
+}
+
+pub fn Crossing.in_step(self) -> Size { @walkers.count(walker => walker.is_in_step()) }
+
+pub fn Crossing.arrived(self) -> Size { @walkers.count(walker => walker.has_arrived()) }
+
+// Whether the deck has never swung much, nobody has fallen into step and everyone is across.
+pub fn Crossing.was_calm(self) -> Bool {
+  @worst_sway <= calm_sway and @most_in_step == 0 and @arrived() == @walkers.size
+}
+
+// Whether the deck has swung ten times as far as a calm one may, and hundreds have been in step.
+pub fn Crossing.was_wild(self) -> Bool {
+  @worst_sway >= wild_sway and @most_in_step >= wild_headcount
+}
+
+// How things stand at the end of this crowd's crossing.
+pub fn cross(crowd: [Walker]) -> Crossing {
+  var crossing = Crossing(crowd)
+  for _ in 0..duration { crossing.step() }
+  crossing
+}

@@ -1,0 +1,47 @@
+// Makes crowds from a seed, and takes people out of them.
+import math { tau }
+import random
+import ./walker { Walker, lanes }
+
+// This many people are at the bridge's tipping point: about half of such crowds set it swinging.
+const rows = 30
+const row_spacing = 0.95
+
+// One of a seed's endless series of crowds, lined up on the near bank. Each person has a weight, a
+// cadence and a foot to start on that owe nothing to anyone else's.
+pub fn gather(seed: Int, number: Int) -> List<Walker> {
+  var rng = random.stream(seed, number), crowd = List<Walker>()
+
+  // A lane keeps one speed, so that nobody walks through the person ahead.
+  var speeds = List<F64>()
+  for _ in 0..lanes { speeds.push(1.36 + 0.08 * rng.float()) }
+
+  for row in 0..rows {
+    for lane in 0..lanes {
+      kilograms = 50.0 + 70.0 * rng.float().powi(2)
+      crowd.push(Walker {
+        ticket: crowd.size,
+        lane,
+        speed: speeds[lane],
+        cadence: tau * (0.9 + 0.05 * rng.normal()),
+        footfall: 0.4 * kilograms,
+        position: -row_spacing * (F64(row) + 0.4 * rng.float()),
+        phase: tau * rng.float(),
+      })
+    }
+  }
+
+  crowd
+}
+
+// The same crowd with a gap where one person stood.
+pub fn without(crowd: [Walker], absent: Size) -> List<Walker> {
+  require absent < crowd.size
+  claim result.size == crowd.size - 1
+  claim every at in 0..absent { identical(result[at], crowd[at]) }
+  claim every at in absent..result.size { identical(result[at], crowd[at + 1]) }
+
+  var rest = copy crowd
+  _ = rest.remove(absent)
+  rest
+}
