@@ -34,6 +34,11 @@ pub fn gather(seed: Int, number: Int) -> List<Walker> {
   crowd
 }
 
+// The same crowd with everyone's weight multiplied by `factor`.
+pub fn reweighed(crowd: [Walker], factor: F64) -> List<Walker> {
+  crowd.map(walker => Walker { ..walker, footfall: walker.footfall * factor })
+}
+
 // The same crowd with a gap where one person stood.
 pub fn without(crowd: [Walker], absent: Size) -> List<Walker> {
   require absent < crowd.size

@@ -1,0 +1,115 @@
+// Finds the one person without whom it would have been fine. Guesswork picks the suspects, but only
+// reruns of the whole crossing can convict one.
+import parallel
+import ./crossing { Crossing, calm_sway, cross }
+import ./crowd { gather, reweighed, without }
+import ./walker { Walker }
+
+// Between these ticks nearly everyone is on the bridge, so that a crowd that tips is seen to.
+const earliest_tipping = 500
+const latest_tipping = 660
+
+const ringleaders = 12  // The suspects come from about this many who are the first into step.
+const suspects_per_crowd = 3
+const crowds_per_batch = 32
+
+// The bridge is wild with him and calm without him, and still wild without any one other person.
+spec fn is_to_blame(crowd: [Walker], culprit: Size) -> Bool {
+  culprit < crowd.size
+    and cross(crowd).was_wild()
+    and cross(without(crowd, culprit)).was_calm()
+    and every other in 0..crowd.size { other == culprit or cross(without(crowd, other)).was_wild() }
+}
+
+pub type Verdict {
+  pub readonly crowd_number: Int,
+  pub readonly crowd: List<Walker>,
+  pub readonly culprit: Size,
+}
+  claim is_to_blame(@crowd, @culprit)
+
+// Goes through a seed's crowds until one has a single culprit, which takes a few hundred of them.
+// The earliest wins, so the answer doesn't depend on how many cores share the work.
+pub fn investigate(seed: Int) -> Verdict {
+  var first = 0
+  loop {
+    verdicts = parallel.filled_by(crowds_per_batch, at => try_crowd(seed, first + at))
+    for verdict in take verdicts {
+      if verdict is some(found) { return found }
+    }
+
+    first += crowds_per_batch
+  }
+}
+
+// Returns none if this crowd's suspects are all acquitted.
+pub fn try_crowd(seed: Int, crowd_number: Int) -> Verdict? {
+  crowd = try near_tipping_point(gather(seed, crowd_number))
+  suspects = suspects_in(crowd)
+  for culprit in suspects {
+    if not cross(without(crowd, culprit)).was_calm() { continue }
+
+    // If the blame is shared, it's usually with another suspect, which spares hundreds of reruns.
+    if suspects.any(other => is_shared(crowd, culprit, other)) { return none }
+    return if convict(crowd, culprit) { Verdict { crowd_number, crowd, culprit } } else { none }
+  }
+
+  none
+}
+
+// Few crowds tip by less than one person's worth, so this tries the same people a little heavier
+// and lighter. It returns the heaviest that it finds to be calm without their prime suspect.
+fn near_tipping_point(crowd: [Walker]) -> List<Walker>? {
+  others = without(crowd, try suspects_in(crowd).first())
+  var light = 0.85, heavy = 1.1
+  for _ in 0..7 {
+    middle = (light + heavy) / 2.0
+    if cross(reweighed(others, middle)).was_calm() { light = middle } else { heavy = middle }
+  }
+
+  reweighed(crowd, light)
+}
+
+// Whether leaving out another person would also have stopped the wild swinging.
+fn is_shared(crowd: [Walker], suspect: Size, other: Size) -> Bool {
+  other != suspect and not cross(without(crowd, other)).was_wild()
+}
+
+// Reruns the crossing with everyone, and without each person in turn.
+fn convict(crowd: [Walker], suspect: Size) -> Bool {
+  require suspect < crowd.size
+  claim result == is_to_blame(crowd, suspect)
+
+  if not cross(crowd).was_wild() or not cross(without(crowd, suspect)).was_calm() { return false }
+  shared = parallel.filled_by(crowd.size, other => is_shared(crowd, suspect, other))
+  not shared.has(true)
+}
+
+// Of the first people to fall into step, those whose feet did the most work on the deck shortly
+// before it tipped. So the neighbors of whoever is convicted will be seen to follow his lead.
+fn suspects_in(crowd: [Walker]) -> List<Size> {
+  var crossing = Crossing(crowd), work = List.filled(crowd.size, 0.0), ticks = 0
+  while crossing.most_in_step < ringleaders {
+    if ticks == latest_tipping { return [] }
+    if crossing.worst_sway <= calm_sway {
+      for at, walker in crossing.walkers {
+        // Old work is forgotten at about the rate at which the deck's damping undoes it.
+        work[at] = 0.994 * work[at] + walker.push(crossing.deck) * crossing.deck.velocity
+      }
+    }
+
+    crossing.step()
+    ticks += 1
+  }
+
+  if ticks < earliest_tipping { return [] }
+
+  var suspects = List<Size>()
+  for at, walker in crossing.walkers {
+    if walker.is_in_step() { suspects.push(at) }
+  }
+
+  suspects.sort_by(at => -work[at])
+  suspects.truncate(suspects_per_crowd)
+  suspects
+}
