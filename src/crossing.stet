@@ -15,16 +15,30 @@ pub type Crossing {
 }
 
 // Every crossing begins with the deck at rest.
-pub fn Crossing.new(crowd: [Walker]) -> Crossing { Crossing { walkers: copy crowd } }
+pub fn Crossing.new(crowd: [Walker]) -> Crossing {
+  claim identical(result.walkers, crowd)
+  claim result.deck.offset == 0.0 and result.deck.velocity == 0.0
+
+  Crossing { walkers: copy crowd }
+}
 
 pub fn Crossing.step(edit self) {
+  // The deck answers only to the footsteps, and each walker only to the deck.
+  claim identical(@deck, (old @deck).pushed(footsteps(old @walkers, old @deck)))
+  claim @walkers.size == (old @walkers).size
+  claim every at in 0..@walkers.size {
+    identical(@walkers[at], (old @walkers)[at].stepped(old @deck))
+  }
+
   deck = @deck
-  @deck = deck.pushed(@walkers.sum(walker => walker.push(deck)))
+  @deck = deck.pushed(footsteps(@walkers, deck))
   for edit walker in @walkers { walker = walker.stepped(deck) }
 
   @worst_sway = max(@worst_sway, @deck.sway())
   @most_in_step = max(@most_in_step, @in_step())
 }
+
+fn footsteps(walkers: [Walker], deck: Deck) -> F64 { walkers.sum(walker => walker.push(deck)) }
 
 pub fn Crossing.in_step(self) -> Size { @walkers.count(walker => walker.is_in_step()) }
 
@@ -32,11 +46,18 @@ pub fn Crossing.arrived(self) -> Size { @walkers.count(walker => walker.has_arri
 
 // Whether the deck has never swung much, nobody has fallen into step and everyone is across.
 pub fn Crossing.was_calm(self) -> Bool {
+  claim if result { @worst_sway <= 0.01 and @most_in_step == 0 }
+  claim if result {
+    every walker in @walkers { walker.position >= 40.0 }
+  }
+
   @worst_sway <= calm_sway and @most_in_step == 0 and @arrived() == @walkers.size
 }
 
 // Whether the deck has swung ten times as far as a calm one may, and hundreds have been in step.
 pub fn Crossing.was_wild(self) -> Bool {
+  claim if result { @worst_sway >= 0.1 and @most_in_step >= 200 }
+
   @worst_sway >= wild_sway and @most_in_step >= wild_headcount
 }
 

@@ -26,6 +26,11 @@ pub fn Deck.sway(self) -> F64 {
 
 // The deck a tick later. Moving half a tick on each side of the push adds no energy of its own.
 pub fn Deck.pushed(self, force: F64) -> Deck {
+  // A deck at rest doesn't start by itself.
+  claim if @offset == 0.0 and @velocity == 0.0 and force == 0.0 {
+    result.offset == 0.0 and result.velocity == 0.0
+  }
+
   halfway = @offset + @velocity * tick / 2.0
   spring = natural_rate * natural_rate * halfway
   friction = 2.0 * damping_ratio * natural_rate * @velocity

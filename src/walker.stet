@@ -43,6 +43,18 @@ pub fn Walker.push(self, deck: Deck) -> F64 {
 // The walker a tick later. To keep their balance, people who feel the deck move shift their steps
 // toward the moments when it moves their way, which are the moments that push it hardest.
 pub fn Walker.stepped(self, deck: Deck) -> Walker {
+  // Someone who feels no sway keeps their own cadence, and no sway changes who they are.
+  claim if @sway_underfoot(deck) <= noticeable_sway {
+    identical(result.phase, @phase + @cadence * tick)
+  }
+
+  claim identical(result, Walker {
+    ..self,
+    position: result.position,
+    phase: result.phase,
+    unison: result.unison,
+  })
+
   var rate = @cadence, agreement = 0.0
   felt = @sway_underfoot(deck)
   if felt > noticeable_sway {
