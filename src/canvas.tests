@@ -1,0 +1,51 @@
+import math { pi }
+
+const black = rgb(0x000000)
+
+// How many pixels' worth of black has been painted.
+fn Canvas.inked_area(self) -> F64 { @pixels.sum(level => F64(255 - level)) / 255.0 / 3.0 }
+
+test "a PPM is its header, and then its pixels in reading order" {
+  var canvas = Canvas(2, 1)
+  canvas.fill(plate(1.0, 0.0, 2.0, 1.0), rgb(0x414243))
+  expect canvas.ppm() == concat(["P6\n2 1\n255\n", [255, 255, 255], "ABC"])
+}
+
+test "each shape covers its area, however it's turned" (turn: u8) {
+  (shape, area) = each((0, pi * 25.0), (1, 32.0 + pi * 4.0), (2, 24.0), (3, pi * 20.0))
+  var canvas = Canvas(40, 40)
+  canvas.placed(xy(20.0, 20.0), 2.0, F64(turn), (edit pen) => match shape {
+    0 => pen.disc(xy(1.0, 1.0), 5.0, black)
+    1 => pen.line(xy(-4.0, 0.0), xy(4.0, 0.0), 4.0, black)
+    2 => pen.polygon([xy(0.0, 0.0), xy(8.0, 0.0), xy(0.0, 6.0)], black)
+    else => pen.outline(circle(xy(0.0, 0.0), 5.0), 2.0, black)
+  })
+
+  expect canvas.inked_area().is_near(4.0 * area, 2.0)
+}
+
+test "placements nest, and end with their drawing" {
+  var canvas = Canvas(20, 20)
+  canvas.placed(xy(10.0, 0.0), 2.0, pi / 2.0, (edit outer) => {
+    outer.placed(xy(3.0, 1.0), 1.0, 0.0, (edit pen) => pen.disc(xy(1.0, 0.0), 1.0, black))
+  })
+
+  canvas.disc(xy(17.0, 17.0), 2.0, black)
+  expect canvas.color_at(8, 8) == black and canvas.color_at(17, 17) == black
+}
+
+test "a window keeps paint inside it, and faded paint lets the picture through" {
+  var canvas = Canvas(20, 20)
+  everywhere = plate(-50.0, -50.0, 50.0, 50.0)
+  canvas.through(circle(xy(10.0, 10.0), 6.0), (edit pen) => pen.fill(everywhere, black))
+  expect canvas.inked_area().is_near(pi * 36.0, 1.0)
+
+  canvas.fill(everywhere, black.faded(0.5))
+  expect canvas.color_at(0, 0) == rgb(0x808080)
+}
+
+test "a line anywhere, even off the picture, is safe to draw" (from: Point, to: Point, width: F64) {
+  var canvas = Canvas(8, 6)
+  canvas.line(from, to, width, black)
+  expect canvas.ppm().size == 11 + 8 * 6 * 3
+}
