@@ -61,9 +61,26 @@ pub fn Crossing.was_wild(self) -> Bool {
   @worst_sway >= wild_sway and @most_in_step >= wild_headcount
 }
 
-// How things stand at the end of this crowd's crossing.
-pub fn cross(crowd: [Walker]) -> Crossing {
+// How things stand after this many ticks.
+pub fn after(crowd: [Walker], ticks: Size) -> Crossing {
   var crossing = Crossing(crowd)
-  for _ in 0..duration { crossing.step() }
+  for _ in 0..ticks { crossing.step() }
   crossing
+}
+
+// How things stand at the end of this crowd's crossing.
+pub fn cross(crowd: [Walker]) -> Crossing { after(crowd, duration) }
+
+// The whole crossing, from before its first tick until after its last.
+pub fn record(crowd: [Walker]) -> List<Crossing> {
+  claim result.size == duration + 1
+  claim every ticks in 0..=duration { identical(result[ticks], after(crowd, ticks)) }
+
+  var crossing = Crossing(crowd), history: List<Crossing> = [crossing]
+  for _ in 0..duration {
+    crossing.step()
+    history.push(crossing)
+  }
+
+  history
 }
