@@ -90,7 +90,7 @@ fn draw_landscape(edit canvas: Canvas) {
     )
   }
 
-  draw_signpost(edit canvas, ground(-8.5, -104.0), "DEPARTURES")
+  draw_signpost(edit canvas, ground(-9.5, -104.0), "DEPARTURES")
   draw_signpost(edit canvas, ground(span + 8.0, -104.0), "ARRIVALS")
 }
 

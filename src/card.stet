@@ -1,0 +1,53 @@
+// A whole frame: the heading, the two panels and the key. The card is 1200 units by 900.
+import ./canvas { Canvas }
+import ./figure { draw_shoe }
+import ./film { Film, Shot }
+import ./geometry { circle, plate, xy }
+import ./lettering { write }
+import ./palette { navy, paper, red, white }
+import ./panel { Panel }
+import ./scene { exaggeration }
+
+// In pixels. The upper limit is that of an 8K screen, and keeps a frame within memory.
+pub type Width = Int where 4 <= it <= 7680
+
+pub fn draw_frame(film: Film, shot: Shot, width: Width) -> Canvas {
+  var canvas = Canvas(width, width * 3 / 4)
+  canvas.placed(xy(0.0, 0.0), F64(width) / 1200.0, 0.0, (edit pen) => {
+    pen.fill(plate(-200.0, -200.0, 1400.0, 1100.0), paper)
+    draw_heading(edit pen, film)
+    for panel in Panel.all { panel.draw(edit pen, film, shot.tick) }
+    draw_key(edit pen, film, shot)
+  })
+
+  canvas
+}
+
+fn draw_heading(edit canvas: Canvas, film: Film) {
+  canvas.fill(plate(-200.0, -200.0, 1400.0, 78.0), navy)
+  write(edit canvas, "DO NOT BE THIS PASSENGER", xy(26.0, 39.0), 37.0, white)
+  write(edit canvas, "FOOTBRIDGE SAFETY CARD", xy(1178.0, 27.0), 12.5, white, :right)
+  edition = "CROWD {film.verdict.crowd_number + 1}, PASSENGER {film.verdict.culprit + 1}"
+  write(edit canvas, edition, xy(1178.0, 52.0), 12.5, white, :right)
+}
+
+fn draw_key(edit canvas: Canvas, film: Film, shot: Shot) {
+  y = 879.0
+  for (x, is_in_step, label) in [(32.0, false, "OWN RHYTHM"), (210.0, true, "IN STEP")] {
+    canvas.placed(xy(x, y), 3.2, 0.0, (edit pen) => draw_shoe(edit pen, xy(0.0, 0.0), is_in_step))
+    write(edit canvas, label, xy(x + 24.0, y), 11.5, navy)
+  }
+
+  canvas.outline(circle(xy(342.0, y), 9.0), 3.5, red)
+  write(edit canvas, "THE CAUSE", xy(362.0, y), 11.5, navy)
+
+  pace = if film.act_at(shot.tick) is :spreading { "SLOW MOTION. " } else { "" }
+  write(
+    edit canvas,
+    "{pace}SWAY IS DRAWN {exaggeration} TIMES LIFE SIZE.",
+    xy(1178.0, y),
+    11.5,
+    navy,
+    :right,
+  )
+}

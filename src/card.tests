@@ -1,0 +1,69 @@
+import ./canvas { Color }
+import ./crossing { duration }
+import ./geometry { Plate, direction }
+import ./palette { orange }
+import ./panel { ring_radius }
+import ./samples { sample_film }
+
+const upper_view = plate(24.0, 138.0, 938.0, 464.0)
+const lower_view = plate(24.0, 526.0, 938.0, 852.0)
+
+// The pixels of a full-size frame, within an area, whose color passes a test.
+fn count_where(frame: Canvas, area: Plate, is_wanted: fn(Color) -> Bool) -> Int {
+  var count = 0
+  for row in area.low.y.to_int_clamped()..area.high.y.to_int_clamped() {
+    for column in area.low.x.to_int_clamped()..area.high.x.to_int_clamped() {
+      if is_wanted(frame.color_at(column, row)) { count += 1 }
+    }
+  }
+
+  count
+}
+
+fn count_in(frame: Canvas, area: Plate, color: Color) -> Int {
+  count_where(frame, area, found => found == color)
+}
+
+// Only a fern has this green. Its fronds are so fine that few pixels have exactly their ink.
+fn leaves_in(frame: Canvas, area: Plate) -> Int {
+  count_where(frame, area, color => color.red < 110 and color.green > 150 and color.blue < 95)
+}
+
+test "the red circle follows the fern, and shoes turn orange only above" {
+  set_time_limit(120s)
+  film = sample_film(:fern)
+  for tick in [0, 300, 700, 900, duration] {
+    frame = draw_frame(film, Shot { tick }, 1200)
+    center = Panel.upper.ring_center(film, tick)
+    expect upper_view.distance(center) < -ring_radius
+    for angle in 0..6 {
+      expect count_in(
+        frame,
+        circle(center.plus(direction(F64(angle)).times(ring_radius)), 0.5),
+        red,
+      ) == 1
+    }
+
+    leaves = leaves_in(frame, circle(center, ring_radius))
+    expect leaves > 0 and leaves_in(frame, upper_view) == leaves
+    expect leaves_in(frame, plate(956.0, 148.0, 1164.0, 356.0)) > 10
+    expect leaves_in(frame, plate(0.0, 480.0, 1200.0, 860.0)) == 0
+
+    shoes = count_in(frame, upper_view, orange)
+    expect if tick <= 300 { shoes == 0 } else { shoes > 1000 }
+    expect count_in(frame, lower_view, orange) == 0
+  }
+}
+
+test "the panels begin as the same picture, apart from him" {
+  set_time_limit(120s)
+  film = sample_film(:fern)
+  frame = draw_frame(film, Shot { tick: 0 }, 1200)
+  center = Panel.upper.ring_center(film, 0)
+  for row in 138..455 {
+    for column in 24..938 {
+      if xy(F64(column), F64(row)).minus(center).length() < ring_radius + 5.0 { continue }
+      expect frame.color_at(column, row) == frame.color_at(column, row + 388)
+    }
+  }
+}

@@ -1,0 +1,149 @@
+// One of the card's two panels: a caption, the bridge, a close-up and three readings.
+import math { tau }
+import ./canvas { Canvas, Color }
+import ./crossing { Crossing, duration }
+import ./deck { span }
+import ./film { Film, Tick }
+import ./geometry { Point, circle, direction, ease, plate, xy }
+import ./lettering { write }
+import ./palette { green, grey, navy, orange, red, white }
+import ./scene { draw_scene, draw_walker, feet_of, ground }
+import ./walker { Walker }
+
+pub table Panel | top: F64 | color: Color {
+  upper         | 92.0     | red
+  lower         | 480.0    | green
+}
+
+pub const ring_radius = 24.0
+const view_middle = xy(480.0, 210.0)
+const lens_middle = xy(1060.0, 160.0)
+const lens_radius = 104.0
+const lens_zoom = 2.4
+
+pub fn Panel.draw(self, edit canvas: Canvas, film: Film, tick: Tick) {
+  canvas.placed(xy(0.0, @top), 1.0, 0.0, (edit pen) => {
+    frame = plate(20.0, 0.0, 1180.0, 376.0, 12.0)
+    pen.fill(frame, white)
+    pen.through(plate(20.0, 40.0, 940.0, 376.0, 12.0), (edit view) => {
+      @draw_view(edit view, film, tick, view_middle.minus(@camera(tick)), 1.0)
+    })
+
+    pen.through(circle(lens_middle, lens_radius), (edit lens) => {
+      origin = lens_middle.minus(@subject(film, tick).times(lens_zoom))
+      @draw_view(edit lens, film, tick, origin, lens_zoom)
+    })
+
+    pen.outline(circle(lens_middle, lens_radius), 4.0, navy)
+    pen.outline(frame, 4.0, @color)
+    pen.fill(plate(18.0, -2.0, 1182.0, 44.0, 12.0), @color)
+    pen.fill(plate(18.0, 30.0, 1182.0, 44.0), @color)
+    @draw_badge(edit pen, xy(48.0, 21.0))
+    write(edit pen, @caption(film, tick), xy(78.0, 21.0), 17.0, white)
+    draw_readings(edit pen, @crossing(film, tick))
+  })
+}
+
+// Where on the card the ring is.
+pub fn Panel.ring_center(self, film: Film, tick: Tick) -> Point {
+  @subject(film, tick).minus(@camera(tick)).plus(view_middle).plus(xy(0.0, @top))
+}
+
+fn Panel.crossing(self, film: Film, tick: Tick) -> read Crossing {
+  match self {
+    :upper => film.upper[tick]
+    :lower => film.lower[tick]
+  }
+}
+
+// The place in the scene that's in the middle of the view. Both views follow the crowd to the
+// bridge, but only the lower has a reason to go on.
+fn Panel.camera(self, tick: Tick) -> Point {
+  onward = if self is :lower { 37.0 * ease(F64(tick), 720.0, F64(duration)) } else { 0.0 }
+  ground(span / 2.0 - 28.0 * (1.0 - ease(F64(tick), -40.0, 440.0)) + onward, 0.0)
+}
+
+// The middle of the culprit, or in the lower panel, of the gap where he would have been.
+fn Panel.subject(self, film: Film, tick: Tick) -> Point {
+  crossing = @crossing(film, tick)
+  culprit = match self {
+    :upper => crossing.walkers[film.verdict.culprit]
+    :lower => {
+      start = film.verdict.crowd[film.verdict.culprit]
+      Walker { ..start, position: start.position + start.speed * deck.tick * F64(tick) }
+    }
+  }
+
+  feet_of(culprit, crossing.deck).plus(xy(3.0, -15.0))
+}
+
+fn Panel.draw_view(self, edit canvas: Canvas, film: Film, tick: Tick, origin: Point, zoom: F64) {
+  crossing = @crossing(film, tick)
+  center = @subject(film, tick)
+  canvas.placed(origin, zoom, 0.0, (edit pen) => {
+    draw_scene(edit pen, crossing, film.verdict.culprit, film.banned)
+    match self {
+      :upper => {
+        // He's drawn again over a pale spot, so that the crowd never hides him.
+        pen.disc(center, ring_radius, white.faded(0.7))
+        draw_walker(edit pen, crossing.walkers[film.verdict.culprit], crossing.deck, film.banned)
+        pen.outline(circle(center, ring_radius), 1.0 + 3.6 / zoom, red)
+      }
+      :lower => for dash in 0..12 {
+        ends = [0.0, 0.5].map(part => {
+          center.plus(direction((F64(dash) + part) * tau / 12.0).times(ring_radius))
+        })
+
+        pen.path(ends, 1.5 + 4.0 / zoom, white)
+        pen.path(ends, 0.5 + 2.6 / zoom, green)
+      }
+    }
+  })
+}
+
+fn Panel.caption(self, film: Film, tick: Tick) -> Text {
+  if self is :lower {
+    lower = film.lower[tick]
+    if lower.arrived() == lower.walkers.size { return "EVERYONE HAS ARRIVED NORMALLY." }
+    if lower.arrived() >= lower.walkers.size / 4 { return "PASSENGERS ARRIVE NORMALLY." }
+    return "THE SAME PASSENGERS, WITHOUT HIM."
+  }
+
+  match film.act_at(tick) {
+    :introduction => "THIS PASSENGER HAS BROUGHT HIS {film.banned.name.upper_ascii()}."
+    :boarding => "HE WALKS IN HIS USUAL WAY."
+    :spreading => "NEARBY PASSENGERS MAY ADOPT HIS RHYTHM."
+    :swinging => "YOU MAY NOTICE SOME MOVEMENT OF THE BRIDGE."
+    :stranded => "CONTINUE TO SMILE UNTIL HELP ARRIVES."
+  }
+}
+
+fn Panel.draw_badge(self, edit canvas: Canvas, center: Point) {
+  canvas.placed(center, 1.0, 0.0, (edit pen) => {
+    pen.disc(xy(0.0, 0.0), 16.0, white)
+    match self {
+      :upper => for side in [-6.5, 6.5] { pen.line(xy(side, -6.5), xy(-side, 6.5), 4.5, red) }
+      :lower => pen.path([xy(-8.0, 0.5), xy(-2.5, 6.5), xy(8.0, -6.5)], 4.5, green)
+    }
+  })
+}
+
+fn draw_readings(edit canvas: Canvas, crossing: Crossing) {
+  headcount = F64(crossing.walkers.size)
+  millimetres = crossing.worst_sway * 1000.0
+  readings: List<(Text, Text, F64, Color)> = [
+    ("WORST SWAY", "{millimetres.to_fixed(0)} MM", min(1.0, millimetres / 300.0), red),
+    ("IN STEP", "{crossing.in_step()}", F64(crossing.in_step()) / headcount, orange),
+    ("ARRIVED", "{crossing.arrived()}", F64(crossing.arrived()) / headcount, green),
+  ]
+
+  for row, (label, value, share, color) in readings {
+    y = 285.0 + 31.0 * F64(row)
+    write(edit canvas, label, xy(960.0, y), 10.5, navy)
+    write(edit canvas, value, xy(1160.0, y - 1.0), 13.0, navy, :right)
+    canvas.fill(plate(959.0, y + 10.0, 1161.0, y + 16.0, 3.0), grey.faded(0.25))
+    if share > 0.0 {
+      canvas.fill(plate(959.0, y + 10.0, 965.0 + 196.0 * share, y + 16.0, 3.0), color)
+    }
+  }
+}
