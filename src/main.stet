@@ -1,27 +1,58 @@
 import cli
-import ./crossing { cross }
-import ./crowd { without }
-import ./inquiry { Verdict }
+import io
+import system
+import ./belongings { Belonging }
+import ./card { Width }
+import ./crossing { Crossing, duration }
+import ./film { Film, frames_per_second }
+import ./frames { Interval }
+import ./inquiry
 
-// Finds the one person without whom a footbridge wouldn't have wobbled.
+// Makes an animated safety card about the one person without whom a footbridge wouldn't have
+// wobbled. Its frames are saved as PPM files in FOLDER, or printed if that is -.
 data Options {
-  seed: Int = 1,  // choose the crowds
+  folder: cli.FileOrDash,
+  seed: Int = 1,                 // choose the crowds
+  belonging: Belonging = :fern,  // what he carries
+  width: Width = 960,            // of a frame, in pixels
+  interval: Interval = 1,        // keep one frame in N, ending with the last
 }
 
-Options is cli.Cli
-
-fn report(verdict: Verdict) -> Text {
-  with_him = cross(verdict.crowd)
-  without_him = cross(without(verdict.crowd, verdict.culprit))
-  """
-    Crowd {verdict.crowd_number + 1}: it was passenger {verdict.culprit + 1}.
-    With him: {(with_him.worst_sway * 1000.0).to_fixed(0)} mm, {with_him.most_in_step} in step, {with_him.arrived()} arrived.
-    Without him: {(without_him.worst_sway * 1000.0).to_fixed(0)} mm, {without_him.most_in_step} in step, {without_him.arrived()} arrived.
-    """
+Options is cli.Cli {
+  folder as "FOLDER", belonging as "--belonging", interval as "--every N"
 }
+
+fn make_card(options: Options) {
+  // The folder comes first, so that nobody waits for the search to hear of a mistake in its name.
+  folder = options.folder.path()
+  if folder is some(path) { io.make_folders(path) }
+
+  film = Film(inquiry.investigate(options.seed), options.belonging)
+  tell("It was passenger {film.verdict.culprit + 1} of crowd {film.verdict.crowd_number + 1}.")
+  tell("With him: {outcome(film.upper[duration])}.")
+  tell("Without him: {outcome(film.lower[duration])}.")
+
+  shots = frames.thin_out(film.shots(), options.interval)
+  if folder is some(path) {
+    frames.save_frames(film, shots, options.width, path)
+  } else {
+    frames.print_frames(film, shots, options.width)
+  }
+
+  pace = if options.interval == 1 { ", to be played at {frames_per_second} a second" } else { "" }
+  tell("Wrote {shots.size.with_noun("frame", "frames")}{pace}.")
+}
+
+fn outcome(end: Crossing) -> Text {
+  millimetres = (end.worst_sway * 1000.0).to_fixed(0)
+  "{millimetres} mm of sway, {end.most_in_step} in step, {end.arrived()} of {end.walkers.size} arrived"
+}
+
+// Standard output is kept for the frames.
+fn tell(line: Str) { Log.line("{system.unquoted_line(line)}") }
 
 fn main() -> u8 {
   options = cli.read<Options>("passenger") catch e { return cli.report(e) }
-  Console.print(report(inquiry.investigate(options.seed)))
+  make_card(options) catch e { return io.report(1, "passenger: {e}") }
   0
 }

@@ -1,0 +1,44 @@
+#!/bin/sh
+# Runs the built program, $PROGRAM, in an empty folder.
+set -eu
+
+expect_exit() {
+  expected=$1
+  shift
+  code=0
+  "$PROGRAM" "$@" > out 2> err || code=$?
+  [ "$code" = "$expected" ] || { echo "$*: exit code $code, not $expected: $(cat err)"; exit 1; }
+}
+
+# A whole film, in small frames.
+expect_exit 0 frames --seed 8 --width 120
+grep -q 'It was passenger 132 of crowd 11' err
+grep -q 'Without him: 8 mm of sway, 0 in step, 299 of 299 arrived' err
+count=$(ls frames | wc -l)
+[ "$count" -gt 700 ]
+grep -q "Wrote $((count)) frames" err
+[ "$(head -n 3 frames/frame-0000.ppm | tr '\n' ' ')" = 'P6 120 90 255 ' ]
+[ "$(cat frames/* | wc -c)" -eq $((count * (14 + 120 * 90 * 3))) ]
+
+# The same seed prints the same frames.
+expect_exit 0 - --seed 8 --width 120
+cat frames/* | cmp - out
+
+# A shorter film has the same ending, and replaces the old frames and nothing else.
+cp "frames/$(ls frames | tail -n 1)" ending
+echo mine > frames/notes.txt
+expect_exit 0 frames --seed 8 --width 120 --every 500
+[ "$(ls frames | tr '\n' ' ')" = 'frame-0000.ppm frame-0001.ppm notes.txt ' ]
+cmp frames/frame-0001.ppm ending
+
+# The largest frame, of another seed.
+expect_exit 0 - --seed 9 --width 7680 --every 9999 --belonging teapot
+grep -q 'It was passenger 66 of crowd 58' err
+[ "$(wc -c < out)" -eq $((17 + 7680 * 5760 * 3)) ]
+
+expect_exit 0 --help
+expect_exit 2
+expect_exit 2 frames --width 0
+expect_exit 2 frames --every 0
+expect_exit 2 frames --belonging piano
+expect_exit 1 ending
