@@ -1,4 +1,5 @@
 // A whole frame: the heading, the two panels and the key. The card is 1200 units by 900.
+import ./ban { draw_ban }
 import ./canvas { Canvas }
 import ./figure { draw_shoe }
 import ./film { Film, Shot }
@@ -18,6 +19,7 @@ pub fn draw_frame(film: Film, shot: Shot, width: Width) -> Canvas {
     draw_heading(edit pen, film)
     for panel in Panel.all { panel.draw(edit pen, film, shot.tick) }
     draw_key(edit pen, film, shot)
+    if shot.ending is some(seconds) { draw_ban(edit pen, film, seconds) }
   })
 
   canvas

@@ -1,3 +1,5 @@
+import ./ban { sign_center, sign_radius }
+import ./belongings
 import ./canvas { Color }
 import ./crossing { duration }
 import ./geometry { Plate, direction }
@@ -53,6 +55,27 @@ test "the red circle follows the fern, and shoes turn orange only above" {
     expect if tick <= 300 { shoes == 0 } else { shoes > 1000 }
     expect count_in(frame, lower_view, orange) == 0
   }
+}
+
+test "the last frame prohibits what he carries" {
+  set_time_limit(120s)
+  verdict = sample_film(:fern).verdict
+  var signs = Set<List<u8>>()
+  for banned in belongings.Belonging.all {
+    film = Film(verdict, banned)
+    shots = film.shots()
+    frame = draw_frame(film, shots[shots.size - 1], 1200)
+    for step in 0..=20 {
+      on_bar = sign_center.plus(xy(14.0, 14.0).times(F64(step - 10)))
+      on_ring = sign_center.plus(direction(F64(step)).times(sign_radius))
+      for point in [on_bar, on_ring] { expect count_in(frame, circle(point, 1.0), red) == 4 }
+    }
+
+    expect (leaves_in(frame, circle(sign_center, sign_radius)) > 3000) == (banned == :fern)
+    signs.add(frame.ppm()[1200 * 3 * 250..1200 * 3 * 400].map(level => level))
+  }
+
+  expect signs.size == belongings.Belonging.all.size
 }
 
 test "the panels begin as the same picture, apart from him" {

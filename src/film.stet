@@ -6,6 +6,7 @@ import ./inquiry { Verdict }
 
 pub const frames_per_second = 20
 const opening_frames = 40  // The crowd holds still while the viewer finds the red circle.
+const ending_seconds = 6
 
 pub type Tick = Int where 0 <= it <= duration
 
@@ -42,13 +43,20 @@ pub fn Film.act_at(self, tick: Tick) -> Act {
 }
 
 // What one frame shows.
-pub data Shot { tick: Tick }
+pub data Shot {
+  tick: Tick,
+  ending: F64? = none,  // The seconds since the crossing ended and the ban began.
+}
 
 // Every frame in order. The film slows to half its speed while his rhythm spreads.
 pub fn Film.shots(self) -> List<Shot> {
   var shots = List.filled(opening_frames, Shot { tick: 0 })
   for tick in 1..=duration {
     if tick % 2 == 0 or @act_at(tick) is :spreading { shots.push(Shot { tick }) }
+  }
+
+  for frame in 1..=ending_seconds * frames_per_second {
+    shots.push(Shot { tick: duration, ending: F64(frame) / F64(frames_per_second) })
   }
 
   shots
