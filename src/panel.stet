@@ -59,7 +59,7 @@ fn Panel.crossing(self, film: Film, tick: Tick) -> read Crossing {
 // The place in the scene that's in the middle of the view. Both views follow the crowd to the
 // bridge, but only the lower has a reason to go on.
 fn Panel.camera(self, tick: Tick) -> Point {
-  onward = if self is :lower { 37.0 * ease(F64(tick), 720.0, F64(duration)) } else { 0.0 }
+  onward = if self is :lower { 37.0 * ease(F64(tick), 560.0, F64(duration)) } else { 0.0 }
   ground(span / 2.0 - 28.0 * (1.0 - ease(F64(tick), -40.0, 440.0)) + onward, 0.0)
 }
 
