@@ -17,3 +17,13 @@
    people who have fallen into step.
 6. The last frame prohibits what he carries.
 7. The same seed always makes the same film.
+
+## Other rules
+- A swinging bridge slows everyone who hasn't crossed it to a shuffle, so the upper crowd is stranded.
+- The search only looks at crowds that tip while nearly everyone is on the bridge, and only suspects
+  people who are among the first into step. It may pass over a crowd whose culprit is someone else.
+- Saving to a folder replaces its `frame-NNNN.ppm` files, and removes any that are left over from a
+  longer film. Other files are left alone. Saved frames are numbered from 0 with no gaps.
+- The height is three quarters of the width, which is from 4 to 7680 pixels.
+- The verdict goes to standard error. The exit code is 2 for a wrong command line, and 1 if the frames
+  can't be written.
