@@ -1,5 +1,4 @@
 // A picture that shapes are painted on, with smooth edges, and that's saved as a PPM.
-import arrays
 import ./geometry { Plate, Point, bounds, circle, direction, plate, xy }
 
 pub data Color { red: u8, green: u8, blue: u8, opacity: F64 = 1.0 }
@@ -114,7 +113,9 @@ inline fn Canvas.paint(edit self, extent: Plate, color: Color, distance: fn(Poin
   (placement, window) = (@placement, @window)
   scale = placement.axis.length()
   inverse = xy(placement.axis.x, -placement.axis.y).times(1.0 / (scale * scale))
-  reach = bounds(arrays.map(extent.corners(), corner => placement.pixel_of(corner)), 0.5)
+  var corners = extent.corners()
+  for edit corner in corners { corner = placement.pixel_of(corner) }
+  reach = bounds(corners, 0.5)
   is_cut = reach.corners().any(corner => window.distance(corner) > -1.0)
 
   left = max(reach.low.x, window.low.x).floor().to_int_clamped(0, @width)
