@@ -1,6 +1,6 @@
 // The two crossings, and which moment of them each frame shows.
 import ./belongings { Belonging }
-import ./crossing { Crossing, duration, record }
+import ./crossing { Crossing, after, duration, record }
 import ./crowd { without }
 import ./inquiry { Verdict }
 
@@ -20,6 +20,11 @@ pub type Film {
   // The panels begin with the same people, apart from the culprit.
   claim identical(@upper[0].walkers, @verdict.crowd)
   claim identical(@lower[0].walkers, without(@verdict.crowd, @verdict.culprit))
+  // Each shows, tick by tick, the crossing that was judged.
+  claim every tick in 0..=duration {
+    identical(@upper[tick], after(@verdict.crowd, tick))
+      and identical(@lower[tick], after(without(@verdict.crowd, @verdict.culprit), tick))
+  }
   // They end as the verdict says.
   claim @upper[duration].was_wild() and @lower[duration].was_calm()
 
