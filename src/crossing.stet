@@ -24,7 +24,7 @@ pub fn Crossing.new(crowd: [Walker]) -> Crossing {
 
 pub fn Crossing.step(edit self) {
   // The deck answers only to the footsteps, and each walker only to the deck.
-  claim identical(@deck, (old @deck).pushed(footsteps(old @walkers, old @deck)))
+  claim identical(@deck, (old @deck).pushed((old @walkers).sum(walker => walker.push(old @deck))))
   claim @walkers.size == (old @walkers).size
   claim every at in 0..@walkers.size {
     identical(@walkers[at], (old @walkers)[at].stepped(old @deck))
@@ -71,10 +71,25 @@ pub fn after(crowd: [Walker], ticks: Size) -> Crossing {
 // How things stand at the end of this crowd's crossing.
 pub fn cross(crowd: [Walker]) -> Crossing { after(crowd, duration) }
 
+// Nobody is in step at first, and whoever falls into step has just felt more than 8 mm of sway.
+pub spec fn only_sway_brings_into_step(history: [Crossing]) -> Bool {
+  every tick, now in history {
+    every at, walker in now.walkers {
+      not walker.is_in_step() or tick > 0 and was_in_step_or_swayed(history[tick - 1], at)
+    }
+  }
+}
+
+spec fn was_in_step_or_swayed(earlier: Crossing, at: Int) -> Bool {
+  earlier.walkers.get(at) is some(walker)
+    and (walker.is_in_step() or walker.sway_underfoot(earlier.deck) > 0.008)
+}
+
 // The whole crossing, from before its first tick until after its last.
 pub fn record(crowd: [Walker]) -> List<Crossing> {
   claim result.size == duration + 1
   claim every ticks in 0..=duration { identical(result[ticks], after(crowd, ticks)) }
+  claim if every walker in crowd { walker.unison == 0.0 } { only_sway_brings_into_step(result) }
 
   var crossing = Crossing(crowd), history: List<Crossing> = [crossing]
   for _ in 0..duration {

@@ -28,12 +28,14 @@ test "a crossing isn't calm while anyone is still on their way" {
   expect not cross(start).was_calm()
 }
 
-// The model's equations written out plainly, with angles and numbers of their own. Returns the
-// deck's offset, and each walker's position and phase.
-fn plain_crossing(start: [Walker], steps: Int) -> (F64, List<F64>, List<F64>) {
+data PlainEnd { offset: F64, places: List<F64>, phases: List<F64>, unisons: List<F64> }
+
+// The model's equations written out plainly, with angles and numbers of their own.
+fn plain_crossing(start: [Walker], steps: Int) -> PlainEnd {
   (dt, omega) = (0.04, 0.9 * tau)
   var x = 0.0, v = 0.0
   var places = start.map(walker => walker.position), phases = start.map(walker => walker.phase)
+  var unisons = List.filled(start.size, 0.0)
   for _ in 0..steps {
     amplitude = x.hypot(v / omega)
     deck_phase = (v / omega).atan2(-x)
@@ -42,6 +44,8 @@ fn plain_crossing(start: [Walker], steps: Int) -> (F64, List<F64>, List<F64>) {
       shape = max(0.0, 1.0 - (places[i] / 20.0 - 1.0).powi(2))
       excess = max(0.0, shape * amplitude - 0.008)
       force += shape * walker.footfall * (1.0 + min(0.5, excess / 0.104)) * phases[i].sin()
+      timing = if excess > 0.0 { (deck_phase - phases[i]).cos() } else { 0.0 }
+      unisons[i] += dt * (timing - unisons[i]) / 1.2
       phases[i] += dt * (walker.cadence + min(1.2, excess * 400.0) * (deck_phase - phases[i]).sin())
       delay = if places[i] < 40.0 { ((amplitude - 0.015) / 0.065).clamp(0.0, 1.0) } else { 0.0 }
       places[i] += dt * walker.speed * (1.0 - 0.92 * delay)
@@ -52,17 +56,19 @@ fn plain_crossing(start: [Walker], steps: Int) -> (F64, List<F64>, List<F64>) {
     x += v * dt / 2.0
   }
 
-  (x, places, phases)
+  PlainEnd { offset: x, places, phases, unisons }
 }
 
 test "a whole crossing matches the plain equations" {
   set_time_limit(120s)
   start = crowd.gather(5, each(0..4))
   end = cross(start)
-  (offset, places, phases) = plain_crossing(start, 1350)
-  expect end.deck.offset.is_near(offset, 0.000001)
+  plain = plain_crossing(start, 1350)
+  expect end.deck.offset.is_near(plain.offset, 0.000001)
   for at, walker in end.walkers {
-    expect walker.position.is_near(places[at], 0.000001)
-    expect walker.phase.is_near(phases[at], 0.000001)
+    expect walker.position.is_near(plain.places[at], 0.000001)
+    expect walker.phase.is_near(plain.phases[at], 0.000001)
+    expect walker.unison.is_near(plain.unisons[at], 0.000001)
+    expect walker.is_in_step() == (plain.unisons[at] > 0.7)
   }
 }

@@ -7,9 +7,21 @@ import ./walker { Walker, lanes }
 const rows = 30
 const row_spacing = 0.95
 
+pub spec fn is_lined_up(crowd: [Walker]) -> Bool { crowd.size == 300 and all_are_ready(crowd) }
+
+// Everyone is on the near bank and has no rhythm yet. A ticket is its holder's place in the list,
+// which the card relies on when it hands the culprit his belonging.
+spec fn all_are_ready(crowd: [Walker]) -> Bool {
+  every at, walker in crowd {
+    walker.ticket == at and walker.position <= 0.0 and walker.unison == 0.0
+  }
+}
+
 // One of a seed's endless series of crowds, lined up on the near bank. Each person has a weight, a
 // cadence and a foot to start on that owe nothing to anyone else's.
 pub fn gather(seed: Int, number: Int) -> List<Walker> {
+  claim is_lined_up(result)
+
   var rng = random.stream(seed, number), crowd = List<Walker>()
 
   // A lane keeps one speed, so that nobody walks through the person ahead.
@@ -17,7 +29,11 @@ pub fn gather(seed: Int, number: Int) -> List<Walker> {
   for _ in 0..lanes { speeds.push(1.36 + 0.08 * rng.float()) }
 
   for row in 0..rows {
+    invariant crowd.size == row * lanes and all_are_ready(crowd)
+
     for lane in 0..lanes {
+      invariant crowd.size == row * lanes + lane and all_are_ready(crowd)
+
       kilograms = 50.0 + 70.0 * rng.float().powi(2)
       crowd.push(Walker {
         ticket: crowd.size,

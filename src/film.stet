@@ -1,6 +1,6 @@
 // The two crossings, and which moment of them each frame shows.
 import ./belongings { Belonging }
-import ./crossing { Crossing, after, duration, record }
+import ./crossing { Crossing, after, duration, only_sway_brings_into_step, record }
 import ./crowd { without }
 import ./inquiry { Verdict }
 
@@ -25,6 +25,7 @@ pub type Film {
     identical(@upper[tick], after(@verdict.crowd, tick))
       and identical(@lower[tick], after(without(@verdict.crowd, @verdict.culprit), tick))
   }
+  claim only_sway_brings_into_step(@upper) and only_sway_brings_into_step(@lower)
   // They end as the verdict says.
   claim @upper[duration].was_wild() and @lower[duration].was_calm()
 

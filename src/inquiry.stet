@@ -2,7 +2,7 @@
 // reruns of the whole crossing can convict one.
 import parallel
 import ./crossing { Crossing, calm_sway, cross }
-import ./crowd { gather, reweighed, without }
+import ./crowd { gather, is_lined_up, reweighed, without }
 import ./walker { Walker }
 
 // Between these ticks nearly everyone is on the bridge, so that a crowd that tips is seen to.
@@ -26,6 +26,7 @@ pub type Verdict {
   pub readonly crowd: List<Walker>,
   pub readonly culprit: Size,
 }
+  claim is_lined_up(@crowd)
   claim is_to_blame(@crowd, @culprit)
 
 // Goes through a seed's crowds until one has a single culprit, which takes a few hundred of them.

@@ -26,7 +26,13 @@ pub fn Walker.is_in_step(self) -> Bool { @unison > 0.7 }
 
 pub fn Walker.has_arrived(self) -> Bool { @position >= span }
 
-pub fn Walker.sway_underfoot(self, deck: Deck) -> F64 { deck.sway() * share_at(@position) }
+pub fn Walker.sway_underfoot(self, deck: Deck) -> F64 {
+  // There's nothing to feel on a deck at rest, or on either bank.
+  claim if deck.offset == 0.0 and deck.velocity == 0.0 { result == 0.0 }
+  claim if @position <= 0.0 or @position >= 40.0 { not result > 0.0 }
+
+  deck.sway() * share_at(@position)
+}
 
 // How far apart they set their feet, from 0 for a normal walk to 1 for a waddle.
 pub fn Walker.waddle(self, deck: Deck) -> F64 {
@@ -35,6 +41,8 @@ pub fn Walker.waddle(self, deck: Deck) -> F64 {
 
 // The sideways force of their feet on the deck. A waddle pushes harder.
 pub fn Walker.push(self, deck: Deck) -> F64 {
+  claim if @position <= 0.0 or @position >= 40.0 { result == 0.0 }
+
   share = share_at(@position)
   if share == 0.0 { return 0.0 }
   share * @footfall * (1.0 + 0.5 * @waddle(deck)) * @phase.sin()
@@ -47,6 +55,10 @@ pub fn Walker.stepped(self, deck: Deck) -> Walker {
   claim if @sway_underfoot(deck) <= noticeable_sway {
     identical(result.phase, @phase + @cadence * tick)
   }
+
+  // Nobody falls into step, or gets any nearer to it, without feeling more than 8 mm of sway.
+  claim if result.is_in_step() and not @is_in_step() { @sway_underfoot(deck) > 0.008 }
+  claim if result.unison > max(@unison, 0.0) { @sway_underfoot(deck) > 0.008 }
 
   claim identical(result, Walker {
     ..self,

@@ -5,15 +5,16 @@ fn standing_at(position: F64, phase: F64) -> Walker {
   Walker { ticket: 0, lane: 0, speed: 0.0, cadence: 0.85 * tau, footfall: 30.0, position, phase }
 }
 
-// The walker after 20 seconds on a deck that a machine swings by this much.
+// A deck that a machine swings by this much.
+fn swung(sway: F64, step: Int) -> Deck {
+  angle = natural_rate * tick * F64(step)
+  Deck { offset: -sway * angle.cos(), velocity: sway * natural_rate * angle.sin() }
+}
+
+// The walker after 20 seconds on such a deck.
 fn after_swinging(start: Walker, sway: F64) -> Walker {
   var walker = start
-  for step in 0..500 {
-    angle = natural_rate * tick * F64(step)
-    deck = Deck { offset: -sway * angle.cos(), velocity: sway * natural_rate * angle.sin() }
-    walker = walker.stepped(deck)
-  }
-
+  for step in 0..500 { walker = walker.stepped(swung(sway, step)) }
   walker
 }
 
@@ -29,6 +30,23 @@ test "people keep their own rhythm on land, and under a sway too slight to feel"
   start = standing_at(position, F64(phase))
   walker = after_swinging(start, sway)
   expect walker.phase.is_near(start.phase + 20.0 * start.cadence, 0.000001)
+  expect not walker.is_in_step()
+}
+
+test "feeling the sway isn't enough: someone who can't keep time with it isn't in step" {
+  hurried = Walker { ..standing_at(20.0, 0.0), cadence: each(0.5, 1.3) * tau }
+  expect not after_swinging(hurried, 0.05).is_in_step()
+}
+
+test "it takes a second or two to fall into step, and under a second to fall out of it" {
+  var walker = standing_at(20.0, 0.0), steps = 0
+  while not walker.is_in_step() {
+    walker = walker.stepped(swung(0.05, steps))
+    steps += 1
+  }
+
+  expect 25 < steps < 50
+  for _ in 0..25 { walker = walker.stepped(Deck {}) }
   expect not walker.is_in_step()
 }
 
