@@ -18,6 +18,7 @@ pub type Crossing {
 pub fn Crossing.new(crowd: [Walker]) -> Crossing {
   claim identical(result.walkers, crowd)
   claim result.deck.offset == 0.0 and result.deck.velocity == 0.0
+  claim result.worst_sway == 0.0 and result.most_in_step == 0
 
   Crossing { walkers: copy crowd }
 }
@@ -29,6 +30,10 @@ pub fn Crossing.step(edit self) {
   claim every at in 0..@walkers.size {
     identical(@walkers[at], (old @walkers)[at].stepped(old @deck))
   }
+
+  // The records take in this tick, and nothing else.
+  claim identical(@worst_sway, max(old @worst_sway, @deck.sway()))
+  claim @most_in_step == max(old @most_in_step, @walkers.count(walker => walker.is_in_step()))
 
   deck = @deck
   @deck = deck.pushed(footsteps(@walkers, deck))
@@ -46,17 +51,17 @@ pub fn Crossing.arrived(self) -> Size { @walkers.count(walker => walker.has_arri
 
 // Whether the deck has never swung much, nobody has fallen into step and everyone is across.
 pub fn Crossing.was_calm(self) -> Bool {
-  claim if result { @worst_sway <= 0.01 and @most_in_step == 0 }
-  claim if result {
-    every walker in @walkers { walker.position >= 40.0 }
-  }
+  claim result
+    == (@worst_sway <= 0.01
+      and @most_in_step == 0
+      and every walker in @walkers { walker.position >= 40.0 })
 
   @worst_sway <= calm_sway and @most_in_step == 0 and @arrived() == @walkers.size
 }
 
 // Whether the deck has swung ten times as far as a calm one may, and hundreds have been in step.
 pub fn Crossing.was_wild(self) -> Bool {
-  claim if result { @worst_sway >= 0.1 and @most_in_step >= 200 }
+  claim result == (@worst_sway >= 0.1 and @most_in_step >= 200)
 
   @worst_sway >= wild_sway and @most_in_step >= wild_headcount
 }
@@ -83,6 +88,47 @@ pub spec fn only_sway_brings_into_step(history: [Crossing]) -> Bool {
 spec fn was_in_step_or_swayed(earlier: Crossing, at: Int) -> Bool {
   earlier.walkers.get(at) is some(walker)
     and (walker.is_in_step() or walker.sway_underfoot(earlier.deck) > 0.008)
+}
+
+// What calm and wild mean, in terms of the ticks that were walked and not of the running records.
+pub spec fn stays_calm(crowd: [Walker]) -> Bool {
+  (every tick in 1..=duration { after(crowd, tick).deck.sway() <= 0.01 })
+    and (every tick in 1..=duration { headcount_in_step(after(crowd, tick)) == 0 })
+    and every walker in after(crowd, duration).walkers { walker.position >= 40.0 }
+}
+
+pub spec fn goes_wild(crowd: [Walker]) -> Bool {
+  (any tick in 1..=duration { after(crowd, tick).deck.sway() >= 0.1 })
+    and any tick in 1..=duration { headcount_in_step(after(crowd, tick)) >= 200 }
+}
+
+spec fn headcount_in_step(crossing: Crossing) -> Int {
+  crossing.walkers.count(walker => walker.is_in_step())
+}
+
+pub proof fn judged_by_its_ticks(crowd: [Walker]) {
+  claim cross(crowd).was_calm() == stays_calm(crowd)
+  claim if cross(crowd).was_wild() { goes_wild(crowd) }
+
+  records_are_true(crowd, duration)
+}
+
+proof fn records_are_true(crowd: [Walker], ticks: Size) {
+  claim (after(crowd, ticks).worst_sway <= 0.01)
+    == every tick in 1..=ticks { after(crowd, tick).deck.sway() <= 0.01 }
+  claim if after(crowd, ticks).worst_sway >= 0.1 {
+    any tick in 1..=ticks { after(crowd, tick).deck.sway() >= 0.1 }
+  }
+
+  claim every tick in 1..=ticks {
+    headcount_in_step(after(crowd, tick)) <= after(crowd, ticks).most_in_step
+  }
+
+  claim ticks == 0 or any tick in 1..=ticks {
+    headcount_in_step(after(crowd, tick)) == after(crowd, ticks).most_in_step
+  }
+
+  if ticks > 0 { records_are_true(crowd, ticks - 1) }
 }
 
 // The whole crossing, from before its first tick until after its last.

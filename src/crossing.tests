@@ -28,14 +28,21 @@ test "a crossing isn't calm while anyone is still on their way" {
   expect not cross(start).was_calm()
 }
 
-data PlainEnd { offset: F64, places: List<F64>, phases: List<F64>, unisons: List<F64> }
+data PlainEnd {
+  offset: F64,
+  places: List<F64>,
+  phases: List<F64>,
+  unisons: List<F64>,
+  worst_sway: F64,
+  most_in_step: Int,
+}
 
 // The model's equations written out plainly, with angles and numbers of their own.
 fn plain_crossing(start: [Walker], steps: Int) -> PlainEnd {
   (dt, omega) = (0.04, 0.9 * tau)
   var x = 0.0, v = 0.0
   var places = start.map(walker => walker.position), phases = start.map(walker => walker.phase)
-  var unisons = List.filled(start.size, 0.0)
+  var unisons = List.filled(start.size, 0.0), worst_sway = 0.0, most_in_step = 0
   for _ in 0..steps {
     amplitude = x.hypot(v / omega)
     deck_phase = (v / omega).atan2(-x)
@@ -54,9 +61,11 @@ fn plain_crossing(start: [Walker], steps: Int) -> PlainEnd {
     x += v * dt / 2.0
     v += dt * (force / 22_000.0 - 0.06 * omega * v - omega * omega * x)
     x += v * dt / 2.0
+    worst_sway = max(worst_sway, x.hypot(v / omega))
+    most_in_step = max(most_in_step, unisons.count(unison => unison > 0.7))
   }
 
-  PlainEnd { offset: x, places, phases, unisons }
+  PlainEnd { offset: x, places, phases, unisons, worst_sway, most_in_step }
 }
 
 test "a whole crossing matches the plain equations" {
@@ -65,6 +74,8 @@ test "a whole crossing matches the plain equations" {
   end = cross(start)
   plain = plain_crossing(start, 1350)
   expect end.deck.offset.is_near(plain.offset, 0.000001)
+  expect end.worst_sway.is_near(plain.worst_sway, 0.000001)
+  expect end.most_in_step == plain.most_in_step
   for at, walker in end.walkers {
     expect walker.position.is_near(plain.places[at], 0.000001)
     expect walker.phase.is_near(plain.phases[at], 0.000001)

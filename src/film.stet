@@ -28,6 +28,10 @@ pub type Film {
   claim only_sway_brings_into_step(@upper) and only_sway_brings_into_step(@lower)
   // They end as the verdict says.
   claim @upper[duration].was_wild() and @lower[duration].was_calm()
+  // That can be seen in their ticks.
+  claim any moment in @upper { moment.deck.sway() >= 0.1 }
+  claim any moment in @upper { moment.in_step() >= 200 }
+  claim every moment in @lower { moment.deck.sway() <= 0.01 and moment.in_step() == 0 }
 
 pub fn Film.new(take verdict: Verdict, banned: Belonging) -> Film {
   upper = record(verdict.crowd)

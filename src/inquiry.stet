@@ -1,7 +1,7 @@
 // Finds the one person without whom it would have been fine. Guesswork picks the suspects, but only
 // reruns of the whole crossing can convict one.
 import parallel
-import ./crossing { Crossing, calm_sway, cross }
+import ./crossing { Crossing, calm_sway, cross, goes_wild, judged_by_its_ticks, stays_calm }
 import ./crowd { gather, is_lined_up, reweighed, without }
 import ./walker { Walker }
 
@@ -21,6 +21,14 @@ spec fn is_to_blame(crowd: [Walker], culprit: Size) -> Bool {
     and every other in 0..crowd.size { other == culprit or cross(without(crowd, other)).was_wild() }
 }
 
+// The same, of what happens tick by tick in each of those crossings.
+spec fn blame_is_earned(crowd: [Walker], culprit: Size) -> Bool {
+  culprit < crowd.size
+    and goes_wild(crowd)
+    and stays_calm(without(crowd, culprit))
+    and every other in 0..crowd.size { other == culprit or goes_wild(without(crowd, other)) }
+}
+
 pub type Verdict {
   pub readonly crowd_number: Int,
   pub readonly crowd: List<Walker>,
@@ -28,6 +36,7 @@ pub type Verdict {
 }
   claim is_lined_up(@crowd)
   claim is_to_blame(@crowd, @culprit)
+  claim blame_is_earned(@crowd, @culprit)
 
 // Goes through a seed's crowds until one has a single culprit, which takes a few hundred of them.
 // The earliest wins, so the answer doesn't depend on how many cores share the work.
@@ -80,6 +89,15 @@ fn is_shared(crowd: [Walker], suspect: Size, other: Size) -> Bool {
 fn convict(crowd: [Walker], suspect: Size) -> Bool {
   require suspect < crowd.size
   claim result == is_to_blame(crowd, suspect)
+  claim if result { blame_is_earned(crowd, suspect) }
+
+  proof judged_by_its_ticks(crowd)
+  proof judged_by_its_ticks(without(crowd, suspect))
+  prove every other in 0..crowd.size {
+    if cross(without(crowd, other)).was_wild() { goes_wild(without(crowd, other)) }
+  } by {
+    judged_by_its_ticks(without(crowd, other))
+  }
 
   if not cross(crowd).was_wild() or not cross(without(crowd, suspect)).was_calm() { return false }
   shared = parallel.filled_by(crowd.size, other => is_shared(crowd, suspect, other))
