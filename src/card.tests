@@ -3,6 +3,7 @@ import ./belongings
 import ./canvas { Color }
 import ./crossing { duration }
 import ./geometry { Plate, direction }
+import ./inquiry { Sample }
 import ./palette { orange }
 import ./panel { ring_radius }
 import ./samples { sample_film }
@@ -33,7 +34,7 @@ fn leaves_in(frame: Canvas, area: Plate) -> Int {
 
 test "the red circle follows the fern, and shoes turn orange only above" {
   set_time_limit(120s)
-  film = sample_film(:fern)
+  film = sample_film(:fern, each(Sample.all))
   for tick in [0, 300, 700, 900, duration] {
     frame = draw_frame(film, Shot { tick }, 1200)
     center = Panel.upper.ring_center(film, tick)
@@ -80,7 +81,7 @@ test "the last frame prohibits what he carries" {
 
 test "the panels begin as the same picture, apart from him" {
   set_time_limit(120s)
-  film = sample_film(:fern)
+  film = sample_film(:fern, each(Sample.all))
   frame = draw_frame(film, Shot { tick: 0 }, 1200)
   center = Panel.upper.ring_center(film, 0)
   for row in 138..455 {

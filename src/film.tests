@@ -1,8 +1,9 @@
+import ./inquiry { Sample }
 import ./samples { sample_film }
 
 test "the film tells the story in order, and ends wild above and calm below" {
   set_time_limit(120s)
-  film = sample_film(:fern)
+  film = sample_film(:fern, each(Sample.all))
   shots = film.shots()
   expect shots[0].tick == 0 and shots[shots.size - 1].tick == duration
   for at in 1..shots.size { expect 0 <= shots[at].tick - shots[at - 1].tick <= 2 }

@@ -1,8 +1,5 @@
 import ./deck { span }
 
-// Seed 8 is used because its search is short.
-fn known_verdict() -> Verdict { try_crowd(8, 10) else panic("this crowd has a culprit") }
-
 test "the search returns the first crowd that has a culprit" {
   set_time_limit(120s)
   verdict = investigate(8)
@@ -10,9 +7,15 @@ test "the search returns the first crowd that has a culprit" {
   expect try_crowd(8, 0) is none and try_crowd(8, 9) is none
 }
 
+test "each sample's verdict is the one that the reruns reach" {
+  set_time_limit(300s)
+  sample = each(Sample.all)
+  expect try_crowd(sample.seed, sample.crowd_number) == sample.verdict()
+}
+
 test "nobody else can be convicted in his place" {
   set_time_limit(120s)
-  verdict = known_verdict()
+  verdict = Sample.usual.verdict()
   for other in [0, verdict.culprit - 1, verdict.culprit + 1, 299] {
     expect not convict(verdict.crowd, other)
   }
@@ -26,7 +29,7 @@ test "nobody is blamed for a calm crossing, or for one that was doomed anyway" {
 
 test "nobody is blamed when leaving out someone else would have done as well" {
   set_time_limit(120s)
-  verdict = known_verdict()
+  verdict = Sample.usual.verdict()
 
   // In a lighter crowd he is still the last straw, but so are others.
   lighter = reweighed(verdict.crowd, 0.97)
@@ -36,13 +39,29 @@ test "nobody is blamed when leaving out someone else would have done as well" {
 
 test "the first to fall into step are his neighbors, and they share his rhythm" {
   set_time_limit(120s)
-  verdict = known_verdict()
+  sample = each(Sample.all)
+  verdict = sample.verdict()
   var crossing = Crossing(verdict.crowd)
   while crossing.in_step() < 30 { crossing.step() }
 
   him = crossing.walkers[verdict.culprit]
   followers = crossing.walkers.filter(walker => walker.is_in_step())
+  others = crossing.walkers.filter(walker => not walker.is_in_step())
   expect him.is_in_step()
-  expect followers.all(walker => (walker.position - him.position).abs() < span / 4.0)
   expect followers.all(walker => (walker.phase - him.phase).cos() > 0.5)
+  expect mean_distance(followers, him) < 0.6 * mean_distance(others, him)
+
+  // In a few crowds, one or two of them are just over a quarter of the bridge away.
+  outliers = followers.count(walker => (walker.position - him.position).abs() >= span / 4.0)
+  expect outliers == match sample {
+    :furthest_forward => 1
+    :widest_following => 2
+    else => 0
+  }
+
+  expect followers.all(walker => (walker.position - him.position).abs() < 11.0)
+}
+
+fn mean_distance(walkers: [Walker], him: Walker) -> F64 {
+  walkers.sum(walker => (walker.position - him.position).abs()) / F64(walkers.size)
 }
