@@ -1,4 +1,6 @@
 // A crowd and the deck together. Every rerun, and both panels of the card, go through `step`.
+part proofs/crossing
+
 import ./deck { Deck }
 import ./walker { Walker }
 
@@ -104,31 +106,6 @@ pub spec fn goes_wild(crowd: [Walker]) -> Bool {
 
 spec fn headcount_in_step(crossing: Crossing) -> Int {
   crossing.walkers.count(walker => walker.is_in_step())
-}
-
-pub proof fn judged_by_its_ticks(crowd: [Walker]) {
-  claim cross(crowd).was_calm() == stays_calm(crowd)
-  claim if cross(crowd).was_wild() { goes_wild(crowd) }
-
-  records_are_true(crowd, duration)
-}
-
-proof fn records_are_true(crowd: [Walker], ticks: Size) {
-  claim (after(crowd, ticks).worst_sway <= 0.01)
-    == every tick in 1..=ticks { after(crowd, tick).deck.sway() <= 0.01 }
-  claim if after(crowd, ticks).worst_sway >= 0.1 {
-    any tick in 1..=ticks { after(crowd, tick).deck.sway() >= 0.1 }
-  }
-
-  claim every tick in 1..=ticks {
-    headcount_in_step(after(crowd, tick)) <= after(crowd, ticks).most_in_step
-  }
-
-  claim ticks == 0 or any tick in 1..=ticks {
-    headcount_in_step(after(crowd, tick)) == after(crowd, ticks).most_in_step
-  }
-
-  if ticks > 0 { records_are_true(crowd, ticks - 1) }
 }
 
 // The whole crossing, from before its first tick until after its last.

@@ -13,7 +13,10 @@ pub spec fn is_lined_up(crowd: [Walker]) -> Bool { crowd.size == 300 and all_are
 // which the card relies on when it hands the culprit his belonging.
 spec fn all_are_ready(crowd: [Walker]) -> Bool {
   every at, walker in crowd {
-    walker.ticket == at and walker.position <= 0.0 and walker.unison == 0.0
+    walker.ticket == at
+      and walker.position <= 0.0
+      and walker.unison == 0.0
+      and 1.0 <= walker.speed <= 2.0
   }
 }
 
@@ -26,7 +29,11 @@ pub fn gather(seed: Int, number: Int) -> List<Walker> {
 
   // A lane keeps one speed, so that nobody walks through the person ahead.
   var speeds = List<F64>()
-  for _ in 0..lanes { speeds.push(1.36 + 0.08 * rng.float()) }
+  for _ in 0..lanes {
+    invariant every speed in speeds { 1.0 <= speed <= 2.0 }
+
+    speeds.push(1.36 + 0.08 * rng.float())
+  }
 
   for row in 0..rows {
     invariant crowd.size == row * lanes and all_are_ready(crowd)
@@ -34,6 +41,7 @@ pub fn gather(seed: Int, number: Int) -> List<Walker> {
     for lane in 0..lanes {
       invariant crowd.size == row * lanes + lane and all_are_ready(crowd)
 
+      prove F64(row) >= 0.0
       kilograms = 50.0 + 70.0 * rng.float().powi(2)
       crowd.push(Walker {
         ticket: crowd.size,

@@ -1,6 +1,6 @@
 // The two crossings, and which moment of them each frame shows.
 import ./belongings { Belonging }
-import ./crossing { Crossing, after, duration, only_sway_brings_into_step, record }
+import ./crossing { Crossing, after, duration, keeps_going, only_sway_brings_into_step, record }
 import ./crowd { without }
 import ./inquiry { Verdict }
 
@@ -36,6 +36,11 @@ pub type Film {
 pub fn Film.new(take verdict: Verdict, banned: Belonging) -> Film {
   upper = record(verdict.crowd)
   lower = record(without(verdict.crowd, verdict.culprit))
+  prove every moment in lower { moment.deck.sway() <= 0.01 } by {
+    prove lower[0].deck.sway() == 0.0
+    prove every tick in 1..=duration { lower[tick].deck.sway() <= 0.01 }
+  }
+
   Film { verdict, banned, upper, lower }
 }
 
@@ -43,6 +48,10 @@ pub fn Film.new(take verdict: Verdict, banned: Belonging) -> Film {
 pub type Act = introduction | boarding | spreading | swinging | stranded
 
 pub fn Film.act_at(self, tick: Tick) -> Act {
+  // The story doesn't get ahead of the crossing, or fall behind it.
+  claim (result is :introduction | :boarding) == (@upper[tick].most_in_step == 0)
+  claim (result is :swinging | :stranded) == @upper[tick].was_wild()
+
   upper = @upper[tick]
   if upper.was_wild() {
     return if tick < 1000 { :swinging } else { :stranded }
@@ -52,20 +61,44 @@ pub fn Film.act_at(self, tick: Tick) -> Act {
   if upper.walkers[@verdict.culprit].position > 5.0 { :boarding } else { :introduction }
 }
 
+// The story never goes back to an earlier part.
+pub proof fn acts_are_in_order(film: Film, tick: Tick) {
+  require tick < duration
+  claim Int(film.act_at(tick)) <= Int(film.act_at(tick + 1))
+
+  keeps_going(film.verdict.crowd, film.verdict.culprit, tick)
+}
+
 // What one frame shows.
 pub data Shot {
   tick: Tick,
   ending: F64? = none,  // The seconds since the crossing ended and the ban began.
 }
 
+spec fn runs_forward(shots: [Shot]) -> Bool {
+  every at in 1..shots.size { 0 <= shots[at].tick - shots[at - 1].tick <= 2 }
+}
+
 // Every frame in order. The film slows to half its speed while his rhythm spreads.
 pub fn Film.shots(self) -> List<Shot> {
+  // It opens before anyone has moved, never runs backward, and ends six seconds into the ban.
+  claim result.first() == Shot { tick: 0 }
+  claim runs_forward(result)
+  claim result.last() == Shot { tick: duration, ending: 6.0 }
+
   var shots = List.filled(opening_frames, Shot { tick: 0 })
   for tick in 1..=duration {
+    invariant shots.first() == Shot { tick: 0 } and runs_forward(shots)
+    invariant shots[shots.size - 1].tick == tick - 1
+      or tick % 2 == 0 and shots[shots.size - 1].tick == tick - 2
+
     if tick % 2 == 0 or @act_at(tick) is :spreading { shots.push(Shot { tick }) }
   }
 
   for frame in 1..=ending_seconds * frames_per_second {
+    invariant shots.first() == Shot { tick: 0 } and runs_forward(shots)
+    invariant shots[shots.size - 1].tick == duration
+
     shots.push(Shot { tick: duration, ending: F64(frame) / F64(frames_per_second) })
   }
 

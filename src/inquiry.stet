@@ -1,7 +1,9 @@
 // Finds the one person without whom it would have been fine. Guesswork picks the suspects, but only
 // reruns of the whole crossing can convict one.
 import parallel
-import ./crossing { Crossing, calm_sway, cross, goes_wild, judged_by_its_ticks, stays_calm }
+import ./crossing {
+  Crossing, after, calm_sway, cross, duration, goes_wild, judged_by_its_ticks, stays_calm,
+}
 import ./crowd { gather, is_lined_up, reweighed, without }
 import ./walker { Walker }
 
@@ -29,6 +31,15 @@ spec fn blame_is_earned(crowd: [Walker], culprit: Size) -> Bool {
     and every other in 0..crowd.size { other == culprit or goes_wild(without(crowd, other)) }
 }
 
+// He's in step by the time that a dozen people first are.
+spec fn is_among_first_into_step(crowd: [Walker], culprit: Size) -> Bool {
+  any tick in 1..=duration {
+    after(crowd, tick - 1).most_in_step < 12
+      and after(crowd, tick).walkers.get(culprit) is some(him)
+      and him.is_in_step()
+  }
+}
+
 pub type Verdict {
   pub readonly crowd_number: Int,
   pub readonly crowd: List<Walker>,
@@ -37,6 +48,7 @@ pub type Verdict {
   claim is_lined_up(@crowd)
   claim is_to_blame(@crowd, @culprit)
   claim blame_is_earned(@crowd, @culprit)
+  claim is_among_first_into_step(@crowd, @culprit)
 
 // Goes through a seed's crowds until one has a single culprit, which takes a few hundred of them.
 // The earliest wins, so the answer doesn't depend on how many cores share the work.
@@ -107,8 +119,13 @@ fn convict(crowd: [Walker], suspect: Size) -> Bool {
 // Of the first people to fall into step, those whose feet did the most work on the deck shortly
 // before it tipped. So the neighbors of whoever is convicted will be seen to follow his lead.
 fn suspects_in(crowd: [Walker]) -> List<Size> {
+  claim every suspect in result { is_among_first_into_step(crowd, suspect) }
+
   var crossing = Crossing(crowd), work = List.filled(crowd.size, 0.0), ticks = 0
   while crossing.most_in_step < ringleaders {
+    invariant 0 <= ticks <= latest_tipping and identical(crossing, after(crowd, ticks))
+    invariant ticks == 0 or after(crowd, ticks - 1).most_in_step < ringleaders
+
     if ticks == latest_tipping { return [] }
     if crossing.worst_sway <= calm_sway {
       for at, walker in crossing.walkers {

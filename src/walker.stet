@@ -60,6 +60,11 @@ pub fn Walker.stepped(self, deck: Deck) -> Walker {
   claim if result.is_in_step() and not @is_in_step() { @sway_underfoot(deck) > 0.008 }
   claim if result.unison > max(@unison, 0.0) { @sway_underfoot(deck) > 0.008 }
 
+  // No sway sends anyone backward.
+  claim if 0.0 <= @speed <= 2.0 and not deck.sway().is_nan() {
+    @position.is_nan() or result.position >= @position
+  }
+
   claim identical(result, Walker {
     ..self,
     position: result.position,
@@ -80,6 +85,7 @@ pub fn Walker.stepped(self, deck: Deck) -> Walker {
   }
 
   pace = if @has_arrived() { 1.0 } else { traffic_pace(deck) }
+  prove if 0.0 <= @speed <= 2.0 and not deck.sway().is_nan() { 0.0 <= @speed * pace * tick <= 1.0 }
   Walker {
     ..self,
     position: @position + @speed * pace * tick,
@@ -90,7 +96,11 @@ pub fn Walker.stepped(self, deck: Deck) -> Walker {
 
 // The share of their usual speed at which people cross, and the queue behind them follows. It's the
 // same for all of them, so that nobody walks into the person ahead.
-fn traffic_pace(deck: Deck) -> F64 { 1.0 - 0.92 * ramp(deck.sway(), 0.015, 0.08) }
+fn traffic_pace(deck: Deck) -> F64 {
+  claim deck.sway().is_nan() or 0.0 < result <= 1.0
+
+  1.0 - 0.92 * ramp(deck.sway(), 0.015, 0.08)
+}
 
 // Rises from 0 at `low` to 1 at `high`, and is level outside them.
 fn ramp(value: F64, low: F64, high: F64) -> F64 { ((value - low) / (high - low)).clamp(0.0, 1.0) }
