@@ -14,6 +14,8 @@ pub const sign_radius = 200.0
 
 // Draws over the finished card, this many seconds into the ending.
 pub fn draw_ban(edit canvas: Canvas, film: Film, seconds: F64) {
+  claim before draw_sign(_, item, _, _) { item == film.banned }
+
   growth = ease(seconds, 0.5, 1.7)
   canvas.fill(plate(-200.0, 78.0, 1400.0, 860.0), paper.faded(0.94 * growth))
   canvas.fill(plate(-200.0, 860.0, 1400.0, 1100.0), paper.faded(growth))
@@ -44,6 +46,9 @@ fn draw_sign(edit canvas: Canvas, item: Belonging, opacity: F64, stroke: F64) {
 }
 
 fn draw_small_print(edit canvas: Canvas, film: Film) {
+  // The banned thing is never shown as permitted.
+  claim before Belonging.draw(item, _) { item != film.banned }
+
   others = film.verdict.crowd.size - 1
   assurance = "WE ALSO TRIED REMOVING EACH OF THE OTHER {others} PASSENGERS. IT DID NOT HELP."
   write(edit canvas, assurance, xy(600.0, 676.0), 15.0, navy, :center)

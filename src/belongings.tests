@@ -18,3 +18,17 @@ test "each pictogram fits inside a round sign" (item: Belonging) {
 
   expect painted > 400
 }
+
+test "each belonging is drawn as itself" {
+  (item, spot, ink) = each(
+    (Belonging.fern, xy(0.0, 5.0), rgb(0x9a5b40)),
+    (Belonging.balloon, xy(0.0, -3.0), rgb(0x9c5fc4)),
+    (Belonging.baguette, xy(0.0, 0.0), rgb(0xc79a54)),
+    (Belonging.umbrella, xy(4.0, -2.0), rgb(0x2f6fc0)),
+    (Belonging.teapot, xy(2.5, 1.0), rgb(0x4a6fc0)),
+    (Belonging.goldfish, xy(0.5, 1.0), rgb(0xf2c21b)),
+  )
+  var canvas = Canvas(3, 3)
+  canvas.placed(xy(1.5, 1.5).minus(spot.times(4.0)), 4.0, 0.0, (edit pen) => item.draw(edit pen))
+  expect canvas.color_at(1, 1) == ink
+}

@@ -1,31 +1,15 @@
 import ./ban { sign_center, sign_radius }
 import ./belongings
-import ./canvas { Color }
 import ./crossing { duration }
 import ./geometry { Plate, direction }
 import ./inquiry { Sample }
+import ./looking { count_in, count_where }
 import ./palette { orange }
 import ./panel { ring_radius }
 import ./samples { sample_film }
 
 const upper_view = plate(24.0, 138.0, 938.0, 464.0)
 const lower_view = plate(24.0, 526.0, 938.0, 852.0)
-
-// The pixels of a full-size frame, within an area, whose color passes a test.
-fn count_where(frame: Canvas, area: Plate, is_wanted: fn(Color) -> Bool) -> Int {
-  var count = 0
-  for row in area.low.y.to_int_clamped()..area.high.y.to_int_clamped() {
-    for column in area.low.x.to_int_clamped()..area.high.x.to_int_clamped() {
-      if is_wanted(frame.color_at(column, row)) { count += 1 }
-    }
-  }
-
-  count
-}
-
-fn count_in(frame: Canvas, area: Plate, color: Color) -> Int {
-  count_where(frame, area, found => found == color)
-}
 
 // Only a fern has this green. Its fronds are so fine that few pixels have exactly their ink.
 fn leaves_in(frame: Canvas, area: Plate) -> Int {
