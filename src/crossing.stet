@@ -112,6 +112,7 @@ spec fn headcount_in_step(crossing: Crossing) -> Int {
 pub fn record(crowd: [Walker]) -> List<Crossing> {
   claim result.size == duration + 1
   claim every ticks in 0..=duration { identical(result[ticks], after(crowd, ticks)) }
+  claim every moment in result { moment.walkers.size == crowd.size }
   claim if every walker in crowd { walker.unison == 0.0 } { only_sway_brings_into_step(result) }
 
   var crossing = Crossing(crowd), history: List<Crossing> = [crossing]

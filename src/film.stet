@@ -17,6 +17,9 @@ pub type Film {
   pub readonly lower: List<Crossing>,
 }
   claim @upper.size == duration + 1 and @lower.size == duration + 1
+  claim every tick in 0..=duration {
+    @upper[tick].walkers.size == 300 and @lower[tick].walkers.size == 299
+  }
   // The panels begin with the same people, apart from the culprit.
   claim identical(@upper[0].walkers, @verdict.crowd)
   claim identical(@lower[0].walkers, without(@verdict.crowd, @verdict.culprit))
@@ -48,6 +51,8 @@ pub fn Film.new(take verdict: Verdict, banned: Belonging) -> Film {
 pub type Act = introduction | boarding | spreading | swinging | stranded
 
 pub fn Film.act_at(self, tick: Tick) -> Act {
+  claim never panics
+
   // The story doesn't get ahead of the crossing, or fall behind it.
   claim (result is :introduction | :boarding) == (@upper[tick].most_in_step == 0)
   claim (result is :swinging | :stranded) == @upper[tick].was_wild()

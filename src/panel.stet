@@ -22,6 +22,13 @@ const lens_radius = 104.0
 const lens_zoom = 2.4
 
 pub fn Panel.draw(self, edit canvas: Canvas, film: Film, tick: Tick) {
+  // The view, the close-up and the readings are all of this panel's own crossing, at this tick.
+  claim before draw_scene(_, shown, culprit, banned) {
+    @is_showing(film, tick, shown) and culprit == film.verdict.culprit and banned == film.banned
+  }
+
+  claim before draw_readings(_, shown) { @is_showing(film, tick, shown) }
+
   canvas.placed(xy(0.0, @top), 1.0, 0.0, (edit pen) => {
     frame = plate(20.0, 0.0, 1180.0, 376.0, 12.0)
     pen.fill(frame, white)
@@ -42,6 +49,14 @@ pub fn Panel.draw(self, edit canvas: Canvas, film: Film, tick: Tick) {
     write(edit pen, @caption(film, tick), xy(78.0, 21.0), 17.0, white)
     draw_readings(edit pen, @crossing(film, tick))
   })
+}
+
+spec fn Panel.is_showing(self, film: Film, tick: Tick, shown: Crossing) -> Bool {
+  if self is :upper {
+    identical(shown, film.upper[tick])
+  } else {
+    identical(shown, film.lower[tick])
+  }
 }
 
 // Where on the card the ring is.
@@ -102,6 +117,10 @@ fn Panel.draw_view(self, edit canvas: Canvas, film: Film, tick: Tick, origin: Po
 }
 
 fn Panel.caption(self, film: Film, tick: Tick) -> Text {
+  // It says that everyone has arrived only below, and just when they have.
+  claim (result == "EVERYONE HAS ARRIVED NORMALLY.")
+    == (self is :lower and every walker in film.lower[tick].walkers { walker.position >= 40.0 })
+
   if self is :lower {
     lower = film.lower[tick]
     if lower.arrived() == lower.walkers.size { return "EVERYONE HAS ARRIVED NORMALLY." }

@@ -1,4 +1,7 @@
+import ./card { draw_frame }
+import ./film { Shot }
 import ./inquiry { Sample }
+import ./looking { count_in, share_shown, shows_only }
 import ./samples { sample_film }
 
 test "the lower view keeps the whole crowd in sight as it arrives" {
@@ -25,5 +28,71 @@ test "the red circle is around him, and in view, at every tick" {
 
     expect plate(24.0, 138.0, 938.0, 464.0).distance(Panel.upper.ring_center(film, tick))
       < -ring_radius
+  }
+}
+
+fn shows_caption(frame: Canvas, top: F64, background: Color, caption: Str) -> Bool {
+  shows_only(frame, plate(70.0, top + 4.0, 1160.0, top + 40.0), background, (edit pen) => {
+    write(edit pen, caption, xy(78.0, top + 21.0), 17.0, white)
+  })
+}
+
+test "each panel's caption says what's happening in it" {
+  set_time_limit(120s)
+  film = sample_film(:teapot)
+  for (tick, above, below) in [
+    (0, "THIS PASSENGER HAS BROUGHT HIS TEAPOT.", "THE SAME PASSENGERS, WITHOUT HIM."),
+    (500, "HE WALKS IN HIS USUAL WAY.", "THE SAME PASSENGERS, WITHOUT HIM."),
+    (700, "NEARBY PASSENGERS MAY ADOPT HIS RHYTHM.", "THE SAME PASSENGERS, WITHOUT HIM."),
+    (780, "YOU MAY NOTICE SOME MOVEMENT OF THE BRIDGE.", "THE SAME PASSENGERS, WITHOUT HIM."),
+    (1100, "CONTINUE TO SMILE UNTIL HELP ARRIVES.", "PASSENGERS ARRIVE NORMALLY."),
+    (duration, "CONTINUE TO SMILE UNTIL HELP ARRIVES.", "EVERYONE HAS ARRIVED NORMALLY."),
+  ] {
+    frame = draw_frame(film, Shot { tick }, 1200)
+    expect shows_caption(frame, 92.0, red, above)
+    expect shows_caption(frame, 480.0, green, below)
+  }
+}
+
+// Checks a reading's words, and that its bar is filled this far.
+fn expect_reading(frame: Canvas, y: F64, label: Str, value: Str, share: F64, color: Color) {
+  expect shows_only(frame, plate(950.0, y - 10.0, 1170.0, y + 9.0), white, (edit pen) => {
+    write(edit pen, label, xy(960.0, y), 10.5, navy)
+    write(edit pen, value, xy(1160.0, y - 1.0), 13.0, navy, :right)
+  })
+
+  length = count_in(frame, plate(950.0, y + 13.0, 1170.0, y + 14.0), color)
+  expect if share == 0.0 { length == 0 } else { F64(length).is_near(4.0 + 196.0 * share, 1.5) }
+}
+
+test "each panel's readings are those of its own crossing so far" {
+  set_time_limit(120s)
+  film = sample_film(:fern)
+  for tick in [0, 700, 1000, duration] {
+    frame = draw_frame(film, Shot { tick }, 1200)
+    for (y, history) in [(377.0, film.upper[..=tick]), (765.0, film.lower[..=tick])] {
+      worst =
+        history.map(moment => moment.deck.sway() * 1000.0).max() else panic("there's a first tick")
+      walkers = history[tick].walkers
+      in_step = walkers.count(walker => walker.is_in_step())
+      arrived = walkers.count(walker => walker.position >= 40.0)
+      expect_reading(frame, y, "WORST SWAY", "{worst.round()} MM", worst / 300.0, red)
+      expect_reading(
+        frame,
+        y + 31.0,
+        "IN STEP",
+        "{in_step}",
+        F64(in_step) / F64(walkers.size),
+        orange,
+      )
+      expect_reading(
+        frame,
+        y + 62.0,
+        "ARRIVED",
+        "{arrived}",
+        F64(arrived) / F64(walkers.size),
+        green,
+      )
+    }
   }
 }
