@@ -17,6 +17,9 @@ const shirts: List<u32> = [
 const trousers = rgb(0x53657c)
 
 pub fn draw_figure(edit canvas: Canvas, walker: Walker, deck: Deck, carrying: Belonging?) {
+  claim before draw_shoe(_, _, is_in_step) { is_in_step == walker.is_in_step() }
+  claim before Belonging.draw(item, _) { carrying == item }
+
   waddle = walker.waddle(deck)
   (weight, reach) = (walker.phase.sin(), walker.phase.cos())
 

@@ -1,6 +1,10 @@
 // Ways for a test to look at a picture. A unit is a pixel, as on a frame that's 1200 wide.
 import ./canvas { Canvas, Color, rgb }
-import ./geometry { Plate, plate }
+import ./geometry { Plate, Point, plate }
+
+pub fn color_under(frame: Canvas, point: Point) -> Color {
+  frame.color_at(point.x.to_int_clamped(), point.y.to_int_clamped())
+}
 
 // The pixels within an area whose color passes a test.
 pub fn count_where(frame: Canvas, area: Plate, is_wanted: fn(Color) -> Bool) -> Int {

@@ -1,7 +1,9 @@
+import ./belongings { Belonging, carried_by }
 import ./card { draw_frame }
+import ./figure { draw_figure }
 import ./film { Shot }
 import ./inquiry { Sample }
-import ./looking { count_in, share_shown, shows_only }
+import ./looking { color_under, count_in, share_shown, shows_only }
 import ./samples { sample_film }
 
 test "the lower view keeps the whole crowd in sight as it arrives" {
@@ -94,5 +96,77 @@ test "each panel's readings are those of its own crossing so far" {
         green,
       )
     }
+  }
+}
+
+// Where a place in the scene appears on the card.
+fn Panel.on_card(self, tick: Tick, place: Point) -> Point {
+  place.minus(@camera(tick)).plus(xy(480.0, @top + 210.0))
+}
+
+test "the dashed ring stays on the gap where he would have been" {
+  set_time_limit(120s)
+  film = sample_film(:fern, each(Sample.all))
+
+  // He walks the lower crossing as a ghost, who feels the deck and doesn't push it.
+  var ghost = film.verdict.crowd[film.verdict.culprit]
+  for tick, lower in film.lower {
+    middle = feet_of(ghost, lower.deck).plus(xy(3.0, -15.0))
+    expect Panel.lower.subject(film, tick).minus(middle).length() < 0.001
+
+    lane = lower.walkers.filter(walker => walker.lane == ghost.lane)
+    expect lane.count(walker => walker.position > ghost.position) == ghost.ticket / 10
+    expect lane.all(walker => (walker.position - ghost.position).abs() > 0.5)
+
+    if tick % 675 == 0 {
+      frame = draw_frame(film, Shot { tick }, 1200)
+      for dash in 0..12 {
+        toward = direction((F64(dash) + 0.25) * tau / 12.0)
+        spot = Panel.lower.on_card(tick, middle.plus(toward.times(ring_radius)))
+        expect color_under(frame, spot) == green
+      }
+    }
+
+    ghost = ghost.stepped(lower.deck)
+  }
+}
+
+test "each panel shows its own people, where and as they are at that tick" {
+  set_time_limit(120s)
+  film = sample_film(:umbrella)
+  for tick in [300, 680, 900, duration] {
+    frame = draw_frame(film, Shot { tick }, 1200)
+    for (panel, now) in [(Panel.upper, film.upper[tick]), (Panel.lower, film.lower[tick])] {
+      view = plate(24.0, panel.top + 46.0, 938.0, panel.top + 372.0)
+      share = share_shown(frame, view, (edit blank) => {
+        for walker in now.walkers.sorted_by(walker => walker.lane) {
+          carrying = carried_by(walker.ticket, film.verdict.culprit, :umbrella)
+          blank.placed(panel.on_card(tick, feet_of(walker, now.deck)), 1.0, 0.0, (edit pen) => {
+            draw_figure(edit pen, walker, now.deck, carrying)
+          })
+        }
+      })
+
+      // The ring and the near railing hide the rest.
+      expect share > 0.9
+    }
+  }
+}
+
+test "the close-up shows all of him, holding the thing that will be banned" {
+  set_time_limit(120s)
+  banned = each(Belonging.all)
+  film = sample_film(banned)
+  for tick in [0, 900] {
+    frame = draw_frame(film, Shot { tick }, 1200)
+    upper = film.upper[tick]
+    (middle, feet) = (xy(1060.0, 252.0), xy(1052.8, 288.0))
+    share = share_shown(frame, circle(middle, 60.0), (edit blank) => {
+      blank.placed(feet, 2.4, 0.0, (edit pen) => {
+        draw_figure(edit pen, upper.walkers[film.verdict.culprit], upper.deck, banned)
+      })
+    })
+
+    expect share > 0.99
   }
 }

@@ -32,6 +32,16 @@ pub fn feet_of(walker: Walker, deck: Deck) -> Point {
 }
 
 pub fn draw_scene(edit canvas: Canvas, crossing: Crossing, culprit: Size, banned: Belonging) {
+  // The planks, the railings and the people are all carried by the same deck.
+  claim before draw_deck(_, deck) { identical(deck, crossing.deck) }
+  claim before draw_railing(_, deck, _) { identical(deck, crossing.deck) }
+  claim before draw_figure(_, _, deck, _) { identical(deck, crossing.deck) }
+
+  // He's drawn holding the banned thing, and nobody else is.
+  claim before draw_figure(_, walker, _, carrying) {
+    (carrying == banned) == (walker.ticket == culprit)
+  }
+
   deck = crossing.deck
   draw_landscape(edit canvas)
   draw_deck(edit canvas, deck)
