@@ -36,7 +36,9 @@ pub type Film {
   claim any moment in @upper { moment.in_step() >= 200 }
   claim every moment in @lower { moment.deck.sway() <= 0.01 and moment.in_step() == 0 }
 
-pub fn Film.new(take verdict: Verdict, banned: Belonging) -> Film {
+pub fn Film.new(take verdict: Verdict, banned: Belonging) -> Film uses nothing {
+  claim result.banned == banned and identical(result.verdict, verdict)
+
   upper = record(verdict.crowd)
   lower = record(without(verdict.crowd, verdict.culprit))
   prove every moment in lower { moment.deck.sway() <= 0.01 } by {
@@ -85,7 +87,7 @@ spec fn runs_forward(shots: [Shot]) -> Bool {
 }
 
 // Every frame in order. The film slows to half its speed while his rhythm spreads.
-pub fn Film.shots(self) -> List<Shot> {
+pub fn Film.shots(self) -> List<Shot> uses nothing {
   // It opens before anyone has moved, never runs backward, and ends six seconds into the ban.
   claim result.first() == Shot { tick: 0 }
   claim runs_forward(result)

@@ -52,7 +52,7 @@ pub type Verdict {
 
 // Goes through a seed's crowds until one has a single culprit, which takes a few hundred of them.
 // The earliest wins, so the answer doesn't depend on how many cores share the work.
-pub fn investigate(seed: Int) -> Verdict {
+pub fn investigate(seed: Int) -> Verdict uses nothing {
   var first = 0
   loop {
     verdicts = parallel.filled_by(crowds_per_batch, at => try_crowd(seed, first + at))

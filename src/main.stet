@@ -4,7 +4,7 @@ import system
 import ./belongings { Belonging }
 import ./card { Width }
 import ./crossing { Crossing, duration }
-import ./film { Film, frames_per_second }
+import ./film { Film, Shot, frames_per_second }
 import ./frames { Interval }
 import ./inquiry
 
@@ -22,7 +22,22 @@ Options is cli.Cli {
   folder as "FOLDER", belonging as "--belonging", interval as "--every N"
 }
 
+spec fn ends_by_banning(film: Film, shots: [Shot], belonging: Belonging) -> Bool {
+  film.banned == belonging and shots.last() == Shot { tick: duration, ending: 6.0 }
+}
+
 fn make_card(options: Options) {
+  claim before inquiry.investigate(seed) { seed == options.seed }
+
+  // Whichever way the frames leave, they end with the finished ban of the thing that was asked for.
+  claim before frames.save_frames(film, shots, _, _) {
+    ends_by_banning(film, shots, options.belonging)
+  }
+
+  claim before frames.print_frames(film, shots, _) {
+    ends_by_banning(film, shots, options.belonging)
+  }
+
   // The folder comes first, so that nobody waits for the search to hear of a mistake in its name.
   folder = options.folder.path()
   if folder is some(path) { io.make_folders(path) }

@@ -31,6 +31,12 @@ expect_exit 0 frames --seed 8 --width 120 --every 500
 [ "$(ls frames | tr '\n' ' ')" = 'frame-0000.ppm frame-0001.ppm notes.txt ' ]
 cmp frames/frame-0001.ppm ending
 
+# It's a fern unless something else is asked for.
+expect_exit 0 - --seed 8 --width 120 --every 9999 --belonging fern
+cmp out ending
+expect_exit 0 - --seed 8 --width 120 --every 9999 --belonging teapot
+if cmp -s out ending; then echo "a teapot's ending is a fern's"; exit 1; fi
+
 # The largest frame, of another seed.
 expect_exit 0 - --seed 9 --width 7680 --every 9999 --belonging teapot
 grep -q 'It was passenger 66 of crowd 58' err
