@@ -3,7 +3,7 @@ import ./belongings
 import ./crossing { duration }
 import ./geometry { Plate, direction }
 import ./inquiry { Sample }
-import ./looking { count_in, count_where }
+import ./looking { count_in, count_where, shows_only }
 import ./palette { orange }
 import ./panel { ring_radius }
 import ./samples { sample_film }
@@ -72,6 +72,38 @@ test "the panels begin as the same picture, apart from him" {
     for column in 24..938 {
       if xy(F64(column), F64(row)).minus(center).length() < ring_radius + 5.0 { continue }
       expect frame.color_at(column, row) == frame.color_at(column, row + 388)
+    }
+  }
+}
+
+test "the heading names him, and the key explains the shoes and owns up to slow motion" {
+  set_time_limit(120s)
+  film = sample_film(:fern)
+  shots = film.shots()
+  for (tick, pace) in [(500, ""), (700, "SLOW MOTION. "), (900, "")] {
+    expect shots.has(Shot { tick: tick + 1 }) == (pace != "")
+
+    frame = draw_frame(film, Shot { tick }, 1200)
+    expect shows_only(frame, plate(850.0, 40.0, 1200.0, 70.0), navy, (edit pen) => {
+      write(edit pen, "CROWD 11, PASSENGER 132", xy(1178.0, 52.0), 12.5, white, :right)
+    })
+
+    expect shows_only(frame, plate(600.0, 865.0, 1200.0, 895.0), paper, (edit pen) => {
+      write(
+        edit pen,
+        "{pace}SWAY IS DRAWN 8 TIMES LIFE SIZE.",
+        xy(1178.0, 879.0),
+        11.5,
+        navy,
+        :right,
+      )
+    })
+
+    for (x, shoe, label) in [(32.0, navy, "OWN RHYTHM"), (210.0, orange, "IN STEP")] {
+      expect count_in(frame, circle(xy(x, 879.0), 2.0), shoe) == 16
+      expect shows_only(frame, plate(x + 20.0, 865.0, x + 115.0, 895.0), paper, (edit pen) => {
+        write(edit pen, label, xy(x + 24.0, 879.0), 11.5, navy)
+      })
     }
   }
 }
