@@ -80,16 +80,17 @@ pub fn cross(crowd: [Walker]) -> Crossing { after(crowd, duration) }
 
 // Nobody is in step at first, and whoever falls into step has just felt more than 8 mm of sway.
 pub spec fn only_sway_brings_into_step(history: [Crossing]) -> Bool {
-  every tick, now in history {
-    every at, walker in now.walkers {
-      not walker.is_in_step() or tick > 0 and was_in_step_or_swayed(history[tick - 1], at)
-    }
-  }
+  history.size > 0
+    and headcount_in_step(history[0]) == 0
+    and every tick in 1..history.size { steps_follow_sway(history[tick - 1], history[tick]) }
 }
 
-spec fn was_in_step_or_swayed(earlier: Crossing, at: Int) -> Bool {
-  earlier.walkers.get(at) is some(walker)
-    and (walker.is_in_step() or walker.sway_underfoot(earlier.deck) > 0.008)
+spec fn steps_follow_sway(earlier: Crossing, now: Crossing) -> Bool {
+  earlier.walkers.size == now.walkers.size and every at, walker in earlier.walkers {
+    if now.walkers[at].is_in_step() {
+      walker.is_in_step() or walker.sway_underfoot(earlier.deck) > 0.008
+    }
+  }
 }
 
 // What calm and wild mean, in terms of the ticks that were walked and not of the running records.
@@ -112,11 +113,12 @@ spec fn headcount_in_step(crossing: Crossing) -> Int {
 pub fn record(crowd: [Walker]) -> List<Crossing> {
   claim result.size == duration + 1
   claim every ticks in 0..=duration { identical(result[ticks], after(crowd, ticks)) }
-  claim every moment in result { moment.walkers.size == crowd.size }
-  claim if every walker in crowd { walker.unison == 0.0 } { only_sway_brings_into_step(result) }
 
   var crossing = Crossing(crowd), history: List<Crossing> = [crossing]
-  for _ in 0..duration {
+  for done in 0..duration {
+    invariant history.size == done + 1 and identical(crossing, after(crowd, done))
+    invariant every ticks in 0..=done { identical(history[ticks], after(crowd, ticks)) }
+
     crossing.step()
     history.push(crossing)
   }

@@ -60,6 +60,8 @@ pub fn gather(seed: Int, number: Int) -> List<Walker> {
 
 // The same crowd with everyone's weight multiplied by `factor`.
 pub fn reweighed(crowd: [Walker], factor: F64) -> List<Walker> {
+  claim if is_lined_up(crowd) { is_lined_up(result) }
+
   crowd.map(walker => Walker { ..walker, footfall: walker.footfall * factor })
 }
 

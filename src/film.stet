@@ -1,6 +1,8 @@
 // The two crossings, and which moment of them each frame shows.
 import ./belongings { Belonging }
-import ./crossing { Crossing, after, duration, keeps_going, only_sway_brings_into_step, record }
+import ./crossing {
+  Crossing, after, duration, holds_throughout, keeps_going, only_sway_brings_into_step, record,
+}
 import ./crowd { without }
 import ./inquiry { Verdict }
 
@@ -41,11 +43,8 @@ pub fn Film.new(take verdict: Verdict, banned: Belonging) -> Film uses nothing {
 
   upper = record(verdict.crowd)
   lower = record(without(verdict.crowd, verdict.culprit))
-  prove every moment in lower { moment.deck.sway() <= 0.01 } by {
-    prove lower[0].deck.sway() == 0.0
-    prove every tick in 1..=duration { lower[tick].deck.sway() <= 0.01 }
-  }
-
+  proof holds_throughout(verdict.crowd, upper)
+  proof holds_throughout(without(verdict.crowd, verdict.culprit), lower)
   Film { verdict, banned, upper, lower }
 }
 

@@ -82,6 +82,8 @@ pub fn try_crowd(seed: Int, crowd_number: Int) -> Verdict? {
 // Few crowds tip by less than one person's worth, so this tries the same people a little heavier
 // and lighter. It returns the heaviest that it finds to be calm without their prime suspect.
 fn near_tipping_point(crowd: [Walker]) -> List<Walker>? {
+  claim if is_lined_up(crowd) and result is some(tipping) { is_lined_up(tipping) }
+
   others = without(crowd, try suspects_in(crowd).first())
   var light = 0.85, heavy = 1.1
   for _ in 0..7 {

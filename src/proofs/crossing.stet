@@ -57,3 +57,38 @@ proof fn never_nan(crowd: [Walker], tick: Size, end: Size) {
 
   if tick < end { never_nan(crowd, tick, end - 1) }
 }
+
+// Nobody joins or leaves a recorded crossing, only its sway brings them into step, and a calm one
+// is calm from its start.
+pub proof fn holds_throughout(crowd: [Walker], history: [Crossing]) {
+  require every walker in crowd { walker.unison == 0.0 }
+  require history.size == duration + 1
+  require every tick in 0..=duration { identical(history[tick], after(crowd, tick)) }
+  claim every moment in history { moment.walkers.size == crowd.size }
+  claim only_sway_brings_into_step(history)
+  claim if stays_calm(crowd) {
+    every moment in history { moment.deck.sway() <= 0.01 }
+  }
+
+  starts_still(crowd)
+  prove every tick in 0..=duration { history[tick].walkers.size == crowd.size } by {
+    keeps_everyone(crowd, tick)
+  }
+
+  prove every tick in 1..=duration { steps_follow_sway(history[tick - 1], history[tick]) } by {
+    one_tick(crowd, tick)
+  }
+}
+
+proof fn starts_still(crowd: [Walker]) { claim after(crowd, 0).deck.sway() == 0.0 }
+
+proof fn one_tick(crowd: [Walker], tick: Size) {
+  require tick > 0
+  claim steps_follow_sway(after(crowd, tick - 1), after(crowd, tick))
+}
+
+proof fn keeps_everyone(crowd: [Walker], ticks: Size) {
+  claim after(crowd, ticks).walkers.size == crowd.size
+
+  if ticks > 0 { keeps_everyone(crowd, ticks - 1) }
+}
