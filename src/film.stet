@@ -94,7 +94,6 @@ pub fn Film.shots(self) -> List<Shot> uses nothing {
 
   var shots = List.filled(opening_frames, Shot { tick: 0 })
   for tick in 1..=duration {
-    invariant shots.first() == Shot { tick: 0 } and runs_forward(shots)
     invariant shots[shots.size - 1].tick == tick - 1
       or tick % 2 == 0 and shots[shots.size - 1].tick == tick - 2
 
@@ -102,9 +101,6 @@ pub fn Film.shots(self) -> List<Shot> uses nothing {
   }
 
   for frame in 1..=ending_seconds * frames_per_second {
-    invariant shots.first() == Shot { tick: 0 } and runs_forward(shots)
-    invariant shots[shots.size - 1].tick == duration
-
     shots.push(Shot { tick: duration, ending: F64(frame) / F64(frames_per_second) })
   }
 

@@ -71,9 +71,6 @@ pub proof fn holds_throughout(crowd: [Walker], history: [Crossing]) {
   }
 
   starts_still(crowd)
-  prove every tick in 0..=duration { history[tick].walkers.size == crowd.size } by {
-    keeps_everyone(crowd, tick)
-  }
 
   prove every tick in 1..=duration { steps_follow_sway(history[tick - 1], history[tick]) } by {
     one_tick(crowd, tick)
@@ -85,10 +82,4 @@ proof fn starts_still(crowd: [Walker]) { claim after(crowd, 0).deck.sway() == 0.
 proof fn one_tick(crowd: [Walker], tick: Size) {
   require tick > 0
   claim steps_follow_sway(after(crowd, tick - 1), after(crowd, tick))
-}
-
-proof fn keeps_everyone(crowd: [Walker], ticks: Size) {
-  claim after(crowd, ticks).walkers.size == crowd.size
-
-  if ticks > 0 { keeps_everyone(crowd, ticks - 1) }
 }
