@@ -6,6 +6,10 @@
   a crowd in which two people would each do is passed over.
 - **Is it always a fern?** The spec says both that the last frame prohibits ferns and that the
   builder chooses the belongings. It is a fern unless the user asks for something else.
+- **Must he be the very first into step?** The spec says that his neighbors catch his rhythm. He only
+  has to be in step by the time that a dozen people are, so a few neighbors' shoes often turn orange
+  just before his. Nothing requires the first followers to be near him, though in 110 seeds the first
+  30 were always within 11 m.
 
 ## Rules that must always hold
 1. The blame is earned. With him the bridge swings wildly, without him it stays calm and everyone

@@ -24,19 +24,47 @@ program tries a seed's crowds, each brought near the tipping point, until one is
 calm without one suspect, and still wild without each of the other 299. The fern weighs nothing.
 
 ## What's proved
-- Whoever is blamed passes that test. The search ensures it by making all 301 crossings on every run.
-- The two recorded crossings begin with the same people apart from him, go tick by tick as the ones
-  that were judged, and are wild above and calm below.
+**The blame.** Whoever is blamed passes that test, and is in step by the time that a dozen people
+are. The test is checked on every run, by making all 301 crossings. What's proved is that nobody is
+blamed without it, and that it's about the ticks that were walked: a calm crossing is within 10 mm
+with nobody in step at every tick, and a wild one has a tick with 100 mm and a tick with 200 in step.
+
+**The physics.** These stop short of the formulas for the forces, the sway and keeping time.
+- The two recorded crossings begin with the same people apart from him, all on the bank and out of
+  step. They go tick by tick as the ones that were judged, and are wild above and calm below.
 - At each tick, the deck changes only by its own motion and the sum of the footsteps, and each walker
-  only by their own state and the deck's. A crossing starts at rest, and a deck at rest that isn't
-  pushed stays so.
-- Someone who feels no more than 8 mm of sway keeps their own cadence.
-- Only the culprit is handed the banned thing, and `--every` never drops the last frame.
+  only by their own state and the deck's. Feet on a bank push nothing. A crossing starts at rest, and
+  a deck at rest that isn't pushed stays so.
+- Someone who feels no more than 8 mm of sway keeps their own cadence. In either panel, nobody falls
+  into step except just after feeling more than that, and there's none to feel on a bank or a deck at
+  rest.
+
+**The story.** Its five parts come in order, and it speaks of a spreading rhythm or a moving bridge
+only once that has happened. The lower caption says that everyone has arrived just when they have.
+The shots never run backward. Whatever `--every` is, the last one that's sent to be drawn is the end
+of the ban, in a film that bans the `--belonging` that was asked for.
+
+**The drawing,** as far as what each part is given to draw. No proof says that a part is drawn at
+all, or what its pixels are.
+- A panel's view, close-up and readings are given its own crossing at that tick, and the planks,
+  railings and people of a scene are given the same deck.
+- In a scene's crowd, he is given the banned thing and nobody else is. A figure's shoes are marked as
+  in step just when it is.
+- The sign is given the banned thing, and "STILL PERMITTED" never is.
+
+The compiler also checks that no clock, file or fresh randomness reaches the search or the drawing.
 
 ## What's only tested
-- The forces themselves, against a plain version of the equations and a textbook resonance, and the
-  running records of the worst sway and the most people in step.
-- That the search ends. It has for some 50 seeds, mostly within 10 seconds, and once in 23.
-- All of the drawing: that the circle follows him, that his neighbors are first into step, that only
-  shoes in step are orange, and that the last frame bans what he carries.
-- That a seed repeats its film, and that the files are well-formed PPM.
+- The forces, the sway and who counts as in step, against a plain version of the equations and a
+  textbook resonance.
+- That the search ends. It has for seeds 0 to 109, usually within 10 seconds and always within 1,400
+  crowds. The tests only search seeds 8 and 9.
+- On seven crowds, six of them picked for being odd: that the red circle follows him and stays in
+  view, that the dashed ring follows his gap, that the first 30 into step are within 11 m of him and
+  share his rhythm, that each part of the story lasts three seconds, and that only the upper panel
+  has orange shoes.
+- On one crowd, by reading the pixels: the captions, the readings, the key, where the people stand,
+  and for each belonging, the close-up and the last frame. The planks and cables are measured on a
+  deck that one giant swings.
+- That a seed repeats its film, that the frames are saved in order as well-formed PPM, and that only
+  left-over frames are removed.

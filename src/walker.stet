@@ -52,9 +52,7 @@ pub fn Walker.push(self, deck: Deck) -> F64 {
 // toward the moments when it moves their way, which are the moments that push it hardest.
 pub fn Walker.stepped(self, deck: Deck) -> Walker {
   // Someone who feels no sway keeps their own cadence, and no sway changes who they are.
-  claim if @sway_underfoot(deck) <= noticeable_sway {
-    identical(result.phase, @phase + @cadence * tick)
-  }
+  claim if @sway_underfoot(deck) <= 0.008 { identical(result.phase, @phase + @cadence * tick) }
 
   // Nobody falls into step, or gets any nearer to it, without feeling more than 8 mm of sway.
   claim if result.is_in_step() and not @is_in_step() { @sway_underfoot(deck) > 0.008 }
