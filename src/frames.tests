@@ -1,3 +1,8 @@
+import system { FakeDisk }
+import ./samples { sample_film }
+
+with Fs, Disk, FileInfo, FileControl = FakeDisk.new()
+
 test "thinning out keeps evenly spaced frames, and always the last" {
   shots = List.filled_by(7, tick => Shot { tick })
   expect thin_out(shots, 1) == shots
@@ -13,4 +18,16 @@ test is_left_over {
   "frame-0003.ppm.bak", 3 => false
   "0003", 3               => false
   "holiday.ppm", 3        => false
+}
+
+// Saves this many of a film's frames in out/, as small as they come.
+fn save_stills(film: Film, count: Size) {
+  io.make_folders("out")
+  save_frames(film, film.shots().last_items(count), 4, "out")
+}
+
+test "a picture that's named after a date isn't taken for a frame" {
+  Fs.files["out/frame-20260101.ppm"] = copy "mine".bytes
+  save_stills(sample_film(:fern), 1)
+  expect io.list_names("out") == ["frame-0000.ppm", "frame-20260101.ppm"]
 }
