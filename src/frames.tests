@@ -31,3 +31,27 @@ test "a picture that's named after a date isn't taken for a frame" {
   save_stills(sample_film(:fern), 1)
   expect io.list_names("out") == ["frame-0000.ppm", "frame-20260101.ppm"]
 }
+
+test "saving a film removes the files named frame-NNNN.ppm, and touches nothing else" {
+  var kept = List<Text>()
+  for prefix in ["frame-", "frame-frame-", "Frame-", "frame", ".frame-", ""] {
+    for number in ["", "7", "777", "07777", "10000", "20260101", "+777", "-777", "77e7", "٧٧"] {
+      kept.push("out/{prefix}{number}.ppm")
+    }
+
+    for suffix in ["", ".ppm.ppm", ".ppm.bak", ".PPM", ".png", ".ppm/inside"] {
+      kept.push("out/{prefix}0777{suffix}")
+    }
+
+    if prefix != "frame-" { kept.push("out/{prefix}0888.ppm") }
+  }
+
+  for path in kept { Fs.files[path] = copy "mine".bytes }
+  for number in ["0001", "0888", "9999"] { Fs.files["out/frame-{number}.ppm"] = copy "old".bytes }
+  io.make_folders("out/frame-0999.ppm")
+
+  save_stills(sample_film(:fern), 1)
+  expect Set.of(Fs.files.keys()) == Set.of(kept + ["out/frame-0000.ppm"])
+  expect kept.all(path => Fs.files[path] == "mine".bytes)
+  expect Fs.is_folder("out/frame-0999.ppm")
+}
