@@ -32,8 +32,10 @@ pub fn save_frames(film: Film, shots: [Shot], width: Width, folder: Path) {
     io.save("{folder}/{frame_name(number)}", ppm, durable: false)
   })
 
-  for name in io.list_names(folder) {
-    if is_left_over(name, shots.size) { io.remove("{folder}/{name}", durable: false) }
+  for entry in io.list(folder) {
+    if entry.stat.kind is not :folder and is_left_over(entry.name, shots.size) {
+      io.remove("{folder}/{entry.name}", durable: false)
+    }
   }
 }
 
@@ -41,7 +43,7 @@ fn frame_name(number: Int) -> Text { "frame-{number.zero_pad(4)}.ppm" }
 
 fn is_left_over(name: Str, frame_count: Size) -> Bool {
   digits = name.trim_prefix("frame-").trim_suffix(".ppm")
-  digits.to_int() is some(number) and number >= frame_count and name == frame_name(number)
+  digits.to_int() is some(number) and frame_count <= number <= 9999 and name == frame_name(number)
 }
 
 // Draws several frames at once, and hands them over in order.
