@@ -55,3 +55,15 @@ test "saving a film removes the files named frame-NNNN.ppm, and touches nothing 
   expect kept.all(path => Fs.files[path] == "mine".bytes)
   expect Fs.is_folder("out/frame-0999.ppm")
 }
+
+test "a save that fails doesn't leave the old film's ending after the new film's start" {
+  verdict = sample_film(:fern).verdict
+  save_stills(Film(verdict, :teapot), 3)
+  old_ending = Fs.files["out/frame-0002.ppm"]
+
+  // A folder is in the way of the second frame.
+  io.remove("out/frame-0001.ppm")
+  io.make_folders("out/frame-0001.ppm")
+  expect save_stills(Film(verdict, :fern), 3) fails io.Error { .. }
+  expect Fs.files.get("out/frame-0002.ppm") != old_ending
+}
