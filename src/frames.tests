@@ -67,3 +67,40 @@ test "a save that fails doesn't leave the old film's ending after the new film's
   expect save_stills(Film(verdict, :fern), 3) fails io.Error { .. }
   expect Fs.files.get("out/frame-0002.ppm") != old_ending
 }
+
+// What the files with a frame's name hold, in the order that they'd be played.
+fn saved_frames() -> List<List<u8>> {
+  paths = Fs.files.keys().filter(path => path.starts_with("out/frame-"))
+  paths.sorted().map(path => Fs.files[path])
+}
+
+test "wherever a save is stopped, the folder never holds parts of two films" {
+  set_time_limit(120s)
+  film = sample_film(:fern)
+  old_film = List.filled_by(each(2, 5), number => copy "old {number}".bytes)
+  new_film = film.shots().last_items(3).map(shot => draw_frame(film, shot, 4).ppm())
+  var changes = 0, is_finished = false
+  while not is_finished {
+    for luck in 0..8 {
+      with Fs, Disk, FileInfo, FileControl = FakeDisk.new() {
+        for number, frame in old_film { Fs.files["out/frame-000{number}.ppm"] = frame }
+        Disk.power_loss_after = changes
+        is_finished = true
+        save_stills(film, 3) catch _ { is_finished = false }
+
+        // This is what a kill or a failing disk leaves: the start of one film.
+        left = saved_frames()
+        expect left == old_film.first_items(left.size) or left == new_film.first_items(left.size)
+        expect left.size == 0 or Fs.files.has("out/frame-000{left.size - 1}.ppm")
+        if is_finished { expect left == new_film }
+
+        // A power cut can also lose or tear frames.
+        Disk.restart(luck)
+        expect saved_frames().count(frame => old_film.has(frame)) is 0
+          or saved_frames().all(frame => old_film.has(frame))
+      }
+    }
+
+    changes += 1
+  }
+}
