@@ -25,25 +25,31 @@ pub fn print_frames(film: Film, shots: [Shot], width: Width) {
   each_frame(film, shots, width, (_, ppm) => io.write_stdout(ppm))
 }
 
-// Saves the frames in a folder that exists. Any that are left over from a longer film are removed,
-// or they would play after this one's ending.
+// Saves the frames in a folder that exists, in place of any film that's there.
 pub fn save_frames(film: Film, shots: [Shot], width: Width, folder: Path) {
+  remove_frames(folder)
   each_frame(film, shots, width, (number, ppm) => {
     io.save("{folder}/{frame_name(number)}", ppm, durable: false)
   })
+}
 
-  for entry in io.list(folder) {
-    if entry.stat.kind is not :folder and is_left_over(entry.name, shots.size) {
+// An old film has to be gone before a new one begins, or a save that's cut short would play on into
+// the old ending. That ending goes first, so that what's left never looks finished.
+fn remove_frames(folder: Path) {
+  for entry in reverse io.list(folder) {
+    if entry.stat.kind is not :folder and is_frame_name(entry.name) {
       io.remove("{folder}/{entry.name}", durable: false)
     }
   }
+
+  io.sync(folder)
 }
 
 fn frame_name(number: Int) -> Text { "frame-{number.zero_pad(4)}.ppm" }
 
-fn is_left_over(name: Str, frame_count: Size) -> Bool {
+fn is_frame_name(name: Str) -> Bool {
   digits = name.trim_prefix("frame-").trim_suffix(".ppm")
-  digits.to_int() is some(number) and frame_count <= number <= 9999 and name == frame_name(number)
+  digits.to_int() is some(number) and 0 <= number <= 9999 and name == frame_name(number)
 }
 
 // Draws several frames at once, and hands them over in order.

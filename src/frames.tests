@@ -11,13 +11,13 @@ test "thinning out keeps evenly spaced frames, and always the last" {
   expect thin_out([], 3).is_empty()
 }
 
-test is_left_over {
-  "frame-0003.ppm", 3     => true
-  "frame-0002.ppm", 3     => false
-  "frame-3.ppm", 3        => false
-  "frame-0003.ppm.bak", 3 => false
-  "0003", 3               => false
-  "holiday.ppm", 3        => false
+test is_frame_name {
+  "frame-0003.ppm"     => true
+  "frame-0000.ppm"     => true
+  "frame-3.ppm"        => false
+  "frame-0003.ppm.bak" => false
+  "0003"               => false
+  "holiday.ppm"        => false
 }
 
 // Saves this many of a film's frames in out/, as small as they come.
@@ -103,4 +103,10 @@ test "wherever a save is stopped, the folder never holds parts of two films" {
 
     changes += 1
   }
+}
+
+test "a film can be saved on a disk that can't sync a folder" {
+  Fs.can_sync_folders = false
+  save_stills(sample_film(:fern), 2)
+  expect saved_frames().size == 2
 }
