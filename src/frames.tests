@@ -1,4 +1,6 @@
+import sim
 import system { FakeDisk }
+import tasks
 import ./samples { sample_film }
 
 with Fs, Disk, FileInfo, FileControl = FakeDisk.new()
@@ -109,4 +111,22 @@ test "a film can be saved on a disk that can't sync a folder" {
   Fs.can_sync_folders = false
   save_stills(sample_film(:fern), 2)
   expect saved_frames().size == 2
+}
+
+test "saves that overlap in one folder leave one of their films, whole" {
+  set_time_limit(120s)
+  film = sample_film(:fern)
+  shots = film.shots()
+  jobs: List<(Size, Width)> = [(3, 4), (2, 8), (4, 12)]
+  io.make_folders("out")
+  simulate(only: [], () => {
+    _ = tasks.map(
+      jobs,
+      ((count, width)) => save_frames(film, shots.last_items(count), width, "out"),
+    )
+  })
+
+  expect jobs.any(((count, width)) => {
+    saved_frames() == shots.last_items(count).map(shot => draw_frame(film, shot, width).ppm())
+  })
 }
