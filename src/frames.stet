@@ -27,6 +27,9 @@ pub fn print_frames(film: Film, shots: [Shot], width: Width) {
 
 // Saves the frames in a folder that exists, in place of any film that's there.
 pub fn save_frames(film: Film, shots: [Shot], width: Width, folder: Path) {
+  // Runs that share the folder take turns. A disk that has no locks is still good for one run.
+  _lock: io.Lock? = io.lock("{folder}/") catch io.Error { reason: :unsupported, .. } { none }
+
   remove_frames(folder)
   each_frame(film, shots, width, (number, ppm) => {
     io.save("{folder}/{frame_name(number)}", ppm, durable: false)

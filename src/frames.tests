@@ -107,7 +107,8 @@ test "wherever a save is stopped, the folder never holds parts of two films" {
   }
 }
 
-test "a film can be saved on a disk that can't sync a folder" {
+test "a film can be saved on a disk that can't sync or lock a folder" {
+  Fs.has_flock = false
   Fs.can_sync_folders = false
   save_stills(sample_film(:fern), 2)
   expect saved_frames().size == 2

@@ -37,6 +37,14 @@ cmp out ending
 expect_exit 0 - --seed 8 --width 120 --every 9999 --belonging teapot
 if cmp -s out ending; then echo "a teapot's ending is a fern's"; exit 1; fi
 
+# A run that starts while another is saving waits its turn, and then replaces that film.
+"$PROGRAM" both --seed 8 --width 240 --belonging teapot 2> first-err &
+first=$!
+while [ ! -e both/frame-0000.ppm ] && kill -0 "$first"; do sleep 0.1; done
+expect_exit 0 both --seed 8 --width 120 --every 500
+wait "$first"
+[ "$(cat both/* | cksum)" = "$(cat frames/*.ppm | cksum)" ]
+
 # The largest frame, of another seed.
 expect_exit 0 - --seed 9 --width 7680 --every 9999 --belonging teapot
 grep -q 'It was passenger 66 of crowd 58' err
