@@ -13,6 +13,8 @@ import ./scene { exaggeration }
 pub type Width = Int where 4 <= it <= 7680
 
 pub fn draw_frame(film: Film, shot: Shot, width: Width) -> Canvas uses nothing {
+  claim before Panel.draw(_, _, _, tick) { tick == shot.tick }
+
   var canvas = Canvas(width, width * 3 / 4)
   canvas.placed(xy(0.0, 0.0), F64(width) / 1200.0, 0.0, (edit pen) => {
     pen.fill(plate(-200.0, -200.0, 1400.0, 1100.0), paper)

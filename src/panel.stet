@@ -28,6 +28,7 @@ pub fn Panel.draw(self, edit canvas: Canvas, film: Film, tick: Tick) {
   }
 
   claim before draw_readings(_, shown) { @is_showing(film, tick, shown) }
+  claim before Panel.caption(panel, _, captioned) { panel == self and captioned == tick }
 
   canvas.placed(xy(0.0, @top), 1.0, 0.0, (edit pen) => {
     frame = plate(20.0, 0.0, 1180.0, 376.0, 12.0)
@@ -120,6 +121,15 @@ fn Panel.caption(self, film: Film, tick: Tick) -> Text {
   // It says that everyone has arrived only below, and just when they have.
   claim (result == "EVERYONE HAS ARRIVED NORMALLY.")
     == (self is :lower and every walker in film.lower[tick].walkers { walker.position >= 40.0 })
+
+  // It speaks of a spreading rhythm or a moving bridge only above, and once that has happened.
+  claim if result == "NEARBY PASSENGERS MAY ADOPT HIS RHYTHM." {
+    self is :upper and film.upper[tick].most_in_step > 0
+  }
+
+  claim if result == "YOU MAY NOTICE SOME MOVEMENT OF THE BRIDGE." {
+    self is :upper and film.upper[tick].was_wild()
+  }
 
   if self is :lower {
     lower = film.lower[tick]
