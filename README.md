@@ -30,8 +30,9 @@ blamed without it, and that it's about the ticks that were walked: a calm crossi
 with nobody in step at every tick, and a wild one has a tick with 100 mm and a tick with 200 in step.
 
 **The physics.** These stop short of the formulas for the forces, the sway and keeping time.
-- The two recorded crossings begin with the same people apart from him, all on the bank and out of
-  step. They go tick by tick as the ones that were judged, and are wild above and calm below.
+- The two recorded crossings begin with the same people apart from him, all on the bank and none yet
+  counted as in step. They go tick by tick as the ones that were judged, and are wild above and calm
+  below.
 - At each tick, the deck changes only by its own motion and the sum of the footsteps, and each walker
   only by their own state and the deck's. Feet on a bank push nothing. A crossing starts at rest, and
   a deck at rest that isn't pushed stays so.
@@ -39,10 +40,11 @@ with nobody in step at every tick, and a wild one has a tick with 100 mm and a t
   into step except just after feeling more than that, and there's none to feel on a bank or a deck at
   rest.
 
-**The story.** Its five parts come in order, and it speaks of a spreading rhythm or a moving bridge
-only once that has happened. The lower caption says that everyone has arrived just when they have.
-The shots never run backward. Whatever `--every` is, the last one that's sent to be drawn is the end
-of the ban, in a film that bans the `--belonging` that was asked for.
+**The story.** It never goes back to an earlier part. The caption about his rhythm waits until
+someone is in step, who needn't be him, and the one about the bridge's movement waits until it's
+wild. The lower caption says that everyone has arrived just when they have. The shots never run
+backward. Whatever `--every` is, the last one that's sent to be drawn is the end of the ban, in a
+film that bans the `--belonging` that was asked for.
 
 **The drawing,** as far as what each part is given to draw. No proof says that a part is drawn at
 all, or what its pixels are.
@@ -56,15 +58,16 @@ The compiler also checks that no clock, file or fresh randomness reaches the sea
 
 ## What's only tested
 - The forces, the sway and who counts as in step, against a plain version of the equations and a
-  textbook resonance.
+  textbook resonance. That people set out with unrelated strides.
 - That the search ends. It has for seeds 0 to 109, usually within 10 seconds and always within 1,400
   crowds. The tests only search seeds 8 and 9.
 - On seven crowds, six of them picked for being odd: that the red circle follows him and stays in
   view, that the dashed ring follows his gap, that the first 30 into step are within 11 m of him and
-  share his rhythm, that each part of the story lasts three seconds, and that only the upper panel
-  has orange shoes.
+  share his rhythm, that all five parts of the story appear for at least three seconds, and that
+  only the upper panel has orange shoes.
 - On one crowd, by reading the pixels: the captions, the readings, the key, where the people stand,
   and for each belonging, the close-up and the last frame. The planks and cables are measured on a
   deck that one giant swings.
-- That a seed repeats its film, that the frames are saved in order as well-formed PPM, and that only
-  left-over frames are removed.
+- That a seed repeats its film, and that the frames are saved in order as well-formed PPM.
+- That a save removes only `frame-NNNN.ppm` files, and never mixes two films, even if it's cut short
+  or another run shares the folder.
