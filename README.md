@@ -13,6 +13,9 @@ A film is about 900 frames, to be played at 20 a second. At the usual 960 by 720
 and about 20 seconds' work on four cores. With `-` for the folder, the frames are printed one after
 another, so they can be piped straight into a video encoder. `--help` lists the options.
 
+**Warning:** saving frames removes any `frame-NNNN.ppm` that's in the folder, without asking, even if
+another program wrote it.
+
 ## How the blame is earned
 The deck is a damped spring that's pushed sideways by feet. Each walker has their own weight and
 cadence. Anyone who feels more than 8 mm of sway shifts their steps to keep their balance, which

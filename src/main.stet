@@ -10,6 +10,8 @@ import ./inquiry
 
 // Makes an animated safety card about the one person without whom a footbridge wouldn't have
 // wobbled. Its frames are saved as PPM files in FOLDER, or printed if that is -.
+//
+// Warning: saving frames removes any frame-NNNN.ppm that's in the folder, without asking.
 data Options {
   folder: cli.FileOrDash,
   seed: Int = 1,                 // choose the crowds

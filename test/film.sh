@@ -51,6 +51,7 @@ grep -q 'It was passenger 66 of crowd 58' err
 [ "$(wc -c < out)" -eq $((17 + 7680 * 5760 * 3)) ]
 
 expect_exit 0 --help
+tr '\n' ' ' < out | grep -q 'removes any frame-NNNN.ppm .* without asking'
 expect_exit 2
 expect_exit 2 frames --width 0
 expect_exit 2 frames --every 0
