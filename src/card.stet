@@ -6,7 +6,7 @@ import ./film { Film, Shot }
 import ./geometry { circle, plate, xy }
 import ./lettering { write }
 import ./palette { navy, paper, red, white }
-import ./panel { Panel }
+import ./panel { Panel, draw_dashed_ring }
 import ./scene { exaggeration }
 
 // In pixels. The upper limit is that of an 8K screen, and keeps a frame within memory.
@@ -44,6 +44,8 @@ fn draw_key(edit canvas: Canvas, film: Film, shot: Shot) {
 
   canvas.outline(circle(xy(342.0, y), 9.0), 3.5, red)
   write(edit canvas, "THE CAUSE", xy(362.0, y), 11.5, navy)
+  draw_dashed_ring(edit canvas, xy(502.0, y), 9.0, 6, 3.0)
+  write(edit canvas, "WHERE HE WOULD BE", xy(522.0, y), 11.5, navy)
 
   pace = if film.act_at(shot.tick) is :spreading { "SLOW MOTION. " } else { "" }
   write(

@@ -4,7 +4,7 @@ import ./crossing { duration }
 import ./geometry { Plate, direction }
 import ./inquiry { Sample }
 import ./looking { count_in, count_where, shows_only }
-import ./palette { orange }
+import ./palette { green, orange }
 import ./panel { ring_radius }
 import ./samples { sample_film }
 
@@ -88,7 +88,7 @@ test "the heading names him, and the key explains the shoes and owns up to slow 
       write(edit pen, "CROWD 11, PASSENGER 132", xy(1178.0, 52.0), 12.5, white, :right)
     })
 
-    expect shows_only(frame, plate(600.0, 865.0, 1200.0, 895.0), paper, (edit pen) => {
+    expect shows_only(frame, plate(710.0, 865.0, 1200.0, 895.0), paper, (edit pen) => {
       write(
         edit pen,
         "{pace}SWAY IS DRAWN 8 TIMES LIFE SIZE.",
@@ -106,4 +106,13 @@ test "the heading names him, and the key explains the shoes and owns up to slow 
       })
     }
   }
+}
+
+test "the key explains the dashed ring" {
+  set_time_limit(120s)
+  frame = draw_frame(sample_film(:fern), Shot { tick: 700 }, 1200)
+  expect count_in(frame, circle(xy(502.0, 879.0), 11.0), green) > 30
+  expect shows_only(frame, plate(516.0, 865.0, 710.0, 895.0), paper, (edit pen) => {
+    write(edit pen, "WHERE HE WOULD BE", xy(522.0, 879.0), 11.5, navy)
+  })
 }

@@ -105,16 +105,27 @@ fn Panel.draw_view(self, edit canvas: Canvas, film: Film, tick: Tick, origin: Po
         draw_walker(edit pen, crossing.walkers[film.verdict.culprit], crossing.deck, film.banned)
         pen.outline(circle(center, ring_radius), 1.0 + 3.6 / zoom, red)
       }
-      :lower => for dash in 0..12 {
-        ends = [0.0, 0.5].map(part => {
-          center.plus(direction((F64(dash) + part) * tau / 12.0).times(ring_radius))
-        })
-
-        pen.path(ends, 1.5 + 4.0 / zoom, white)
-        pen.path(ends, 0.5 + 2.6 / zoom, green)
-      }
+      :lower => draw_dashed_ring(edit pen, center, ring_radius, 12, 1.0 + 3.6 / zoom)
     }
   })
+}
+
+// The dashes lie on an unbroken white band, which keeps them apart from the crowd's clothes.
+pub fn draw_dashed_ring(
+  edit canvas: Canvas,
+  center: Point,
+  radius: F64,
+  dashes: Size,
+  thickness: F64,
+) {
+  canvas.outline(circle(center, radius), 1.6 * thickness, white)
+  for dash in 0..dashes {
+    arc = [0.06, 0.25, 0.44].map(part => {
+      center.plus(direction((F64(dash) + part) * tau / F64(dashes)).times(radius))
+    })
+
+    canvas.path(arc, thickness, green)
+  }
 }
 
 fn Panel.caption(self, film: Film, tick: Tick) -> Text {

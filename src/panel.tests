@@ -121,9 +121,14 @@ test "the dashed ring stays on the gap where he would have been" {
     if tick % 675 == 0 {
       frame = draw_frame(film, Shot { tick }, 1200)
       for dash in 0..12 {
-        toward = direction((F64(dash) + 0.25) * tau / 12.0)
-        spot = Panel.lower.on_card(tick, middle.plus(toward.times(ring_radius)))
-        expect color_under(frame, spot) == green
+        // The dashes are broad, and none of the crowd shows between them.
+        for (part, color) in [(0.25, green), (0.75, white)] {
+          toward = direction((F64(dash) + part) * tau / 12.0)
+          for radius in [ring_radius - 1.0, ring_radius, ring_radius + 1.0] {
+            spot = Panel.lower.on_card(tick, middle.plus(toward.times(radius)))
+            expect color_under(frame, spot) == color
+          }
+        }
       }
     }
 
