@@ -1,18 +1,18 @@
 // One of the card's two panels: a caption, the bridge, a close-up and three readings.
 import math { tau }
-import ./canvas { Canvas, Color }
+import ./canvas { Canvas, Color, rgb }
 import ./crossing { Crossing, duration }
 import ./deck { span }
 import ./film { Film, Tick }
 import ./geometry { Point, circle, direction, ease, plate, xy }
 import ./lettering { write }
 import ./palette { green, grey, navy, orange, red, white }
-import ./scene { draw_scene, draw_walker, feet_of, ground }
+import ./scene { Spot, draw_scene, draw_walker, feet_of, ground }
 import ./walker { Walker }
 
-pub table Panel | top: F64 | color: Color {
-  upper         | 92.0     | red
-  lower         | 480.0    | green
+pub table Panel | top: F64 | color: Color | light: Color {
+  upper         | 92.0     | red          | rgb(0xfff27a)
+  lower         | 480.0    | green        | rgb(0xa6f0bc)
 }
 
 pub const ring_radius = 24.0
@@ -23,7 +23,7 @@ const lens_zoom = 2.4
 
 pub fn Panel.draw(self, edit canvas: Canvas, film: Film, tick: Tick) {
   // The view, the close-up and the readings are all of this panel's own crossing, at this tick.
-  claim before draw_scene(_, shown, culprit, banned) {
+  claim before draw_scene(_, shown, culprit, banned, _) {
     @is_showing(film, tick, shown) and culprit == film.verdict.culprit and banned == film.banned
   }
 
@@ -97,11 +97,11 @@ fn Panel.draw_view(self, edit canvas: Canvas, film: Film, tick: Tick, origin: Po
   crossing = @crossing(film, tick)
   center = @subject(film, tick)
   canvas.placed(origin, zoom, 0.0, (edit pen) => {
-    draw_scene(edit pen, crossing, film.verdict.culprit, film.banned)
+    spot = Spot { center, radius: ring_radius, color: @light }
+    draw_scene(edit pen, crossing, film.verdict.culprit, film.banned, spot)
     match self {
       :upper => {
-        // He's drawn again over a pale spot, so that the crowd never hides him.
-        pen.disc(center, ring_radius, white.faded(0.7))
+        // He's drawn again, so that the crowd never hides him.
         draw_walker(edit pen, crossing.walkers[film.verdict.culprit], crossing.deck, film.banned)
         pen.outline(circle(center, ring_radius), 1.0 + 3.6 / zoom, red)
       }

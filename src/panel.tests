@@ -175,3 +175,26 @@ test "the close-up shows all of him, holding the thing that will be banned" {
     expect share > 0.99
   }
 }
+
+test "in the close-up, he stands in a spot of light and his neighbors' shoes keep their color" {
+  set_time_limit(120s)
+  film = sample_film(:fern, each(Sample.all))
+  inside_ring = plate(1024.0, 216.0, 1096.0, 288.0)
+  for tick in [0, 700, 900] {
+    frame = draw_frame(film, Shot { tick }, 1200)
+    expect count_in(frame, inside_ring, Panel.upper.light) > 500
+
+    upper = film.upper[tick]
+    him = upper.walkers[film.verdict.culprit]
+    share = share_shown(frame, inside_ring, (edit blank) => {
+      for walker in upper.walkers.sorted_by(walker => walker.lane) + [him] {
+        offset = feet_of(walker, upper.deck).minus(feet_of(him, upper.deck))
+        blank.placed(xy(1052.8, 288.0).plus(offset.times(2.4)), 2.4, 0.0, (edit pen) => {
+          draw_figure(edit pen, walker, upper.deck, carried_by(walker.ticket, him.ticket, :fern))
+        })
+      }
+    })
+
+    expect share == 1.0
+  }
+}

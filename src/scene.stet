@@ -31,7 +31,16 @@ pub fn feet_of(walker: Walker, deck: Deck) -> Point {
   underfoot(walker.position, (F64(walker.lane) - F64(lanes - 1) / 2.0) * lane_width + 2.0, deck)
 }
 
-pub fn draw_scene(edit canvas: Canvas, crossing: Crossing, culprit: Size, banned: Belonging) {
+// A round patch of light on the ground. People stand in front of it, so it dims none of them.
+pub data Spot { center: Point, radius: F64, color: Color }
+
+pub fn draw_scene(
+  edit canvas: Canvas,
+  crossing: Crossing,
+  culprit: Size,
+  banned: Belonging,
+  spot: Spot? = none,
+) {
   // The planks, the railings and the people are all carried by the same deck.
   claim before draw_deck(_, deck) { identical(deck, crossing.deck) }
   claim before draw_railing(_, deck, _) { identical(deck, crossing.deck) }
@@ -45,6 +54,7 @@ pub fn draw_scene(edit canvas: Canvas, crossing: Crossing, culprit: Size, banned
   deck = crossing.deck
   draw_landscape(edit canvas)
   draw_deck(edit canvas, deck)
+  if spot is some(light) { canvas.disc(light.center, light.radius, light.color) }
   draw_railing(edit canvas, deck, -edge)
   for lane in 0..lanes {
     for walker in crossing.walkers {
