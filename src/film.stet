@@ -67,6 +67,11 @@ pub fn Film.act_at(self, tick: Tick) -> Act {
   if upper.walkers[@verdict.culprit].position > 5.0 { :boarding } else { :introduction }
 }
 
+// The slow motion ends here.
+pub fn Film.first_wild_tick(self) -> Tick {
+  @upper.find_where(moment => moment.was_wild()) else panic("the upper crossing ends wild")
+}
+
 // The story never goes back to an earlier part.
 pub proof fn acts_are_in_order(film: Film, tick: Tick) {
   require tick < duration

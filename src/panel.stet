@@ -20,6 +20,7 @@ const view_middle = xy(480.0, 210.0)
 const lens_middle = xy(1060.0, 160.0)
 const lens_radius = 104.0
 const lens_zoom = 2.4
+const catching_up_ticks = 120
 
 pub fn Panel.draw(self, edit canvas: Canvas, film: Film, tick: Tick) {
   // The view, the close-up and the readings are all of this panel's own crossing, at this tick.
@@ -34,7 +35,7 @@ pub fn Panel.draw(self, edit canvas: Canvas, film: Film, tick: Tick) {
     frame = plate(20.0, 0.0, 1180.0, 376.0, 12.0)
     pen.fill(frame, white)
     pen.through(plate(20.0, 40.0, 940.0, 376.0, 12.0), (edit view) => {
-      @draw_view(edit view, film, tick, view_middle.minus(@camera(tick)), 1.0)
+      @draw_view(edit view, film, tick, view_middle.minus(@camera(film, tick)), 1.0)
     })
 
     pen.through(circle(lens_middle, lens_radius), (edit lens) => {
@@ -62,7 +63,7 @@ spec fn Panel.is_showing(self, film: Film, tick: Tick, shown: Crossing) -> Bool 
 
 // Where on the card the ring is.
 pub fn Panel.ring_center(self, film: Film, tick: Tick) -> Point {
-  @subject(film, tick).minus(@camera(tick)).plus(view_middle).plus(xy(0.0, @top))
+  @subject(film, tick).minus(@camera(film, tick)).plus(view_middle).plus(xy(0.0, @top))
 }
 
 fn Panel.crossing(self, film: Film, tick: Tick) -> read Crossing {
@@ -72,11 +73,33 @@ fn Panel.crossing(self, film: Film, tick: Tick) -> read Crossing {
   }
 }
 
-// The place in the scene that's in the middle of the view. Both views follow the crowd to the
-// bridge, but only the lower has a reason to go on.
-fn Panel.camera(self, tick: Tick) -> Point {
-  onward = if self is :lower { 37.0 * ease(F64(tick), 560.0, F64(duration)) } else { 0.0 }
+// The place in the scene that's in the middle of the view. The views follow the crowd to the bridge
+// together, and stay together until the slow motion ends. Only the lower has a reason to go on.
+fn Panel.camera(self, film: Film, tick: Tick) -> Point {
+  if not film.upper[tick].was_wild() { return shared_camera(film, tick) }
+
+  parting = film.first_wild_tick()
+  match self {
+    :upper => shared_camera(film, parting)
+    :lower => {
+      catching_up = ease(F64(tick), F64(parting), F64(parting + catching_up_ticks))
+      following = ground(span / 2.0 + 37.0 * ease(F64(tick), 560.0, F64(duration)), 0.0)
+      shared = shared_camera(film, tick)
+      xy(max(shared.x, shared.toward(following, catching_up).x), 0.0)
+    }
+  }
+}
+
+// It stops at the middle of the bridge, unless the dashed ring would walk out of sight.
+fn shared_camera(film: Film, tick: Tick) -> Point {
+  onward = max(0.0, ghost(film, tick).position - span)
   ground(span / 2.0 - 28.0 * (1.0 - ease(F64(tick), -40.0, 440.0)) + onward, 0.0)
+}
+
+// The culprit, where he would have been in the lower crowd.
+fn ghost(film: Film, tick: Tick) -> Walker {
+  start = film.verdict.crowd[film.verdict.culprit]
+  Walker { ..start, position: start.position + start.speed * deck.tick * F64(tick) }
 }
 
 // The middle of the culprit, or in the lower panel, of the gap where he would have been.
@@ -84,13 +107,17 @@ fn Panel.subject(self, film: Film, tick: Tick) -> Point {
   crossing = @crossing(film, tick)
   culprit = match self {
     :upper => crossing.walkers[film.verdict.culprit]
-    :lower => {
-      start = film.verdict.crowd[film.verdict.culprit]
-      Walker { ..start, position: start.position + start.speed * deck.tick * F64(tick) }
-    }
+    :lower => ghost(film, tick)
   }
 
   feet_of(culprit, crossing.deck).plus(xy(3.0, -15.0))
+}
+
+// The views are lined up for as long as there's any slow motion to come.
+claim every film: Film, tick: Tick {
+  if film.act_at(tick) is :introduction | :boarding | :spreading {
+    identical(Panel.upper.camera(film, tick), Panel.lower.camera(film, tick))
+  }
 }
 
 fn Panel.draw_view(self, edit canvas: Canvas, film: Film, tick: Tick, origin: Point, zoom: F64) {

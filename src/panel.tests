@@ -6,13 +6,34 @@ import ./inquiry { Sample }
 import ./looking { color_under, count_in, share_shown, shows_only }
 import ./samples { sample_film }
 
-test "the lower view keeps the whole crowd in sight as it arrives" {
+test "the lower view keeps the whole crowd in sight as it arrives, unless it's held back" {
   set_time_limit(120s)
   film = sample_film(:fern, each(Sample.all))
   for tick in 600..=duration {
     lower = film.lower[tick]
-    middle = Panel.lower.camera(tick)
-    expect lower.walkers.all(walker => (feet_of(walker, lower.deck).x - middle.x).abs() < 450.0)
+    middle = Panel.lower.camera(film, tick)
+    lost = lower.walkers.count(walker => (feet_of(walker, lower.deck).x - middle.x).abs() >= 450.0)
+
+    // If the slow motion ends late, the front rows walk out of the picture until it catches up.
+    is_held_back = 740 < tick < film.first_wild_tick() + 80
+    expect lost <= if is_held_back { 50 } else { 0 }
+  }
+}
+
+test "the views are lined up until the slow motion ends, and neither jumps or loses its ring" {
+  set_time_limit(120s)
+  film = sample_film(:fern, each(Sample.all))
+  last_slow = film.shots().last_where(shot => shot.tick % 2 == 1) else panic("some of it is slow")
+  for tick in 0..=last_slow.tick + 1 {
+    expect Panel.upper.camera(film, tick) == Panel.lower.camera(film, tick)
+  }
+
+  for panel in Panel.all {
+    view = plate(24.0, panel.top + 46.0, 938.0, panel.top + 372.0)
+    for tick in 1..=duration {
+      expect view.distance(panel.ring_center(film, tick)) < -ring_radius - 4.0
+      expect 0.0 <= panel.camera(film, tick).x - panel.camera(film, tick - 1).x < 6.0
+    }
   }
 }
 
@@ -100,8 +121,8 @@ test "each panel's readings are those of its own crossing so far" {
 }
 
 // Where a place in the scene appears on the card.
-fn Panel.on_card(self, tick: Tick, place: Point) -> Point {
-  place.minus(@camera(tick)).plus(xy(480.0, @top + 210.0))
+fn Panel.on_card(self, film: Film, tick: Tick, place: Point) -> Point {
+  place.minus(@camera(film, tick)).plus(xy(480.0, @top + 210.0))
 }
 
 test "the dashed ring stays on the gap where he would have been" {
@@ -125,7 +146,7 @@ test "the dashed ring stays on the gap where he would have been" {
         for (part, color) in [(0.25, green), (0.75, white)] {
           toward = direction((F64(dash) + part) * tau / 12.0)
           for radius in [ring_radius - 1.0, ring_radius, ring_radius + 1.0] {
-            spot = Panel.lower.on_card(tick, middle.plus(toward.times(radius)))
+            spot = Panel.lower.on_card(film, tick, middle.plus(toward.times(radius)))
             expect color_under(frame, spot) == color
           }
         }
@@ -146,9 +167,12 @@ test "each panel shows its own people, where and as they are at that tick" {
       share = share_shown(frame, view, (edit blank) => {
         for walker in now.walkers.sorted_by(walker => walker.lane) {
           carrying = carried_by(walker.ticket, film.verdict.culprit, :umbrella)
-          blank.placed(panel.on_card(tick, feet_of(walker, now.deck)), 1.0, 0.0, (edit pen) => {
-            draw_figure(edit pen, walker, now.deck, carrying)
-          })
+          blank.placed(
+            panel.on_card(film, tick, feet_of(walker, now.deck)),
+            1.0,
+            0.0,
+            (edit pen) => { draw_figure(edit pen, walker, now.deck, carrying) },
+          )
         }
       })
 
