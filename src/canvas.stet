@@ -1,5 +1,11 @@
-// A picture that shapes are painted on, with smooth edges, and that's saved as a PPM.
+// A picture that shapes are painted on, with smooth edges, and that's saved as a PPM. The same
+// drawing code can also be filmed for an SVG.
+part filming
+
+import markup
 import ./geometry { Plate, Point, bounds, circle, direction, plate, xy }
+import ./reel { Reel, numeral }
+import ./sketch { Sketch, filled, stroked }
 
 pub data Color { red: u8, green: u8, blue: u8, opacity: F64 = 1.0 }
 
@@ -12,7 +18,16 @@ pub fn Color.faded(self, opacity: F64) -> Color { Color { ..self, opacity } }
 // Where a drawing's origin lands among the pixels, and what becomes of its unit to the right.
 data Placement { origin: Point, axis: Point }
 
+const unmoved = Placement { origin: xy(0.0, 0.0), axis: xy(1.0, 0.0) }
+
 fn Placement.pixel_of(self, point: Point) -> Point { point.along(@axis).plus(@origin) }
+
+// The placement has to be upright.
+fn Placement.pixels_of(self, shape: Plate) -> Plate {
+  Plate { low: @pixel_of(shape.low), high: @pixel_of(shape.high), radius: @size_of(shape.radius) }
+}
+
+fn Placement.size_of(self, length: F64) -> F64 { length * @axis.length() }
 
 pub type Canvas {
   pub readonly width: Size,
@@ -20,6 +35,10 @@ pub type Canvas {
   pixels: List<u8>,  // Red, green and blue, a row at a time from the top.
   placement: Placement,
   window: Plate,  // In pixels. Nothing is painted outside it.
+  pub readonly is_filming: Bool = false,
+  reel: Reel = Reel(),
+  sketch: Sketch = Sketch(),  // What has been drawn since the reel was last given a picture.
+  stills: Map<Text, Text> = Map(),
 }
   claim @pixels.size == @width * @height * 3
 
@@ -29,7 +48,7 @@ pub fn Canvas.new(width: Size, height: Size) -> Canvas {
     width,
     height,
     pixels: List.filled(width * height * 3, u8(255)),
-    placement: Placement { origin: xy(0.0, 0.0), axis: xy(1.0, 0.0) },
+    placement: unmoved,
     window: plate(0.0, 0.0, F64(width), F64(height)),
   }
 }
@@ -55,17 +74,15 @@ pub fn Canvas.placed(edit self, origin: Point, scale: F64, angle: F64, draw: fn(
 // Runs `draw` behind a window, which takes the place of any other. The canvas has to be upright.
 pub fn Canvas.through(edit self, window: Plate, draw: fn(edit Canvas)) {
   outer = @window
-  @window = Plate {
-    low: @placement.pixel_of(window.low),
-    high: @placement.pixel_of(window.high),
-    radius: window.radius * @placement.axis.length(),
-  }
-
+  @window = @placement.pixels_of(window)
+  if @is_filming { @open_window() }
   draw(edit self)
+  if @is_filming { @close() }
   @window = outer
 }
 
 pub fn Canvas.fill(edit self, shape: Plate, color: Color) {
+  if @is_filming { return @sketch_plate(shape, filled(color)) }
   @paint(shape, color, point => shape.distance(point))
 }
 
@@ -74,6 +91,7 @@ pub fn Canvas.disc(edit self, center: Point, radius: F64, color: Color) {
 }
 
 pub fn Canvas.outline(edit self, shape: Plate, thickness: F64, color: Color) {
+  if @is_filming { return @sketch_plate(shape, @stroke(color, thickness)) }
   @paint(bounds(shape.corners(), thickness), color, point => {
     shape.distance(point).abs() - thickness / 2.0
   })
@@ -81,6 +99,8 @@ pub fn Canvas.outline(edit self, shape: Plate, thickness: F64, color: Color) {
 
 // A straight line with round ends.
 pub fn Canvas.line(edit self, from: Point, to: Point, thickness: F64, color: Color) {
+  if @is_filming { return @path([from, to], thickness, color) }
+
   run = to.minus(from)
   square = run.dot(run)
   @paint(bounds([from, to], thickness / 2.0), color, point => {
@@ -91,11 +111,14 @@ pub fn Canvas.line(edit self, from: Point, to: Point, thickness: F64, color: Col
 }
 
 pub fn Canvas.path(edit self, points: [Point], thickness: F64, color: Color) {
+  if @is_filming { return @sketch_path(points, @stroke(color, thickness)) }
   for at in 1..points.size { @line(points[at - 1], points[at], thickness, color) }
 }
 
 // A convex shape, whose corners go clockwise.
 pub fn Canvas.polygon(edit self, corners: [Point], color: Color) {
+  if @is_filming { return @sketch_path(corners + [corners[0]], filled(color)) }
+
   sides = List.filled_by(corners.size, at => {
     run = corners[(at + 1) % corners.size].minus(corners[at])
     (corners[at], xy(run.y, -run.x).times(1.0 / run.length()))

@@ -1,4 +1,6 @@
 import math { pi }
+import ./looking { worst_difference }
+import ./player { Player }
 
 const black = rgb(0x000000)
 
@@ -48,4 +50,41 @@ test "a line anywhere, even off the picture, is safe to draw" (from: Point, to: 
   var canvas = Canvas(8, 6)
   canvas.line(from, to, width, black)
   expect canvas.ppm().size == 11 + 8 * 6 * 3
+}
+
+// Every kind of shape, some of which move, change, come or go.
+fn draw_sampler(edit canvas: Canvas, frame: Int) {
+  (step, blue) = (F64(frame), rgb(0x0a40c0))
+  canvas.fill(plate(2.0, 2.0, 30.0, 12.0 + step, 3.0), blue.faded(0.5))
+  canvas.through(circle(xy(30.0, 30.0), 22.0), (edit view) => {
+    view.piece("moving", xy(20.0 + 3.33 * step, 25.0), (edit moved) => {
+      moved.placed(xy(1.0, 2.0), 2.0, 0.0, (edit pen) => {
+        pen.still("post", (edit post) => post.line(xy(0.0, -20.0), xy(2.0, 20.0), 1.5, black))
+        if frame != 1 { pen.outline(circle(xy(0.0, 0.0), 6.0), 1.0, blue) }
+      })
+    })
+  })
+
+  canvas.path([xy(5.0, 55.0), xy(15.0, 45.0 - step), xy(25.0, 55.0)], 2.0, black)
+  canvas.line(xy(25.0, 55.0), xy(35.0, 56.0), 2.0, black)
+  canvas.line(xy(55.0, 5.0), xy(55.0, 5.0), 2.0, black)
+  canvas.polygon([xy(40.0, 40.0), xy(58.0, 44.0), xy(44.0, 58.0)], blue)
+}
+
+test "a filmed drawing plays back as it would have been painted" {
+  var film = Canvas.filming(60.0, 60.0)
+  for frame in 0..4 {
+    draw_sampler(edit film, frame)
+    film.end_frame()
+  }
+
+  player = Player(film.svg(60, 60, "Shapes", 20.0))
+  for frame in 0..4 {
+    var painted = Canvas(60, 60)
+    draw_sampler(edit painted, frame)
+
+    // A place may be rounded by a twentieth of a pixel.
+    played = player.picture_at(F64(frame) / 20.0, 60, 60)
+    expect worst_difference(played, painted, plate(0.0, 0.0, 60.0, 60.0)) <= 13
+  }
 }

@@ -29,13 +29,17 @@ pub fn shows_only(
   draw: fn(edit Canvas),
   slack: Int = 1,
 ) -> Bool {
-  expected = drawn_on(frame, area, background, draw)
+  worst_difference(frame, drawn_on(frame, area, background, draw), area) <= slack
+}
+
+// The most that a color's level differs between two pictures, within an area.
+pub fn worst_difference(one: Canvas, other: Canvas, area: Plate) -> Int {
   var worst = 0
   each_pixel(area, (column, row) => {
-    worst = max(worst, difference(frame.color_at(column, row), expected.color_at(column, row)))
+    worst = max(worst, difference(one.color_at(column, row), other.color_at(column, row)))
   })
 
-  worst <= slack
+  worst
 }
 
 // The share of a drawing's solid pixels in an area that the frame has too, whatever is behind it.
