@@ -4,8 +4,8 @@ part filming
 
 import markup
 import ./geometry { Plate, Point, bounds, circle, direction, plate, xy }
-import ./reel { Reel, numeral }
-import ./sketch { Sketch, filled, stroked }
+import ./reel { Places, Reel, numeral }
+import ./sketch { Outline, Sketch, filled, stroked }
 
 pub data Color { red: u8, green: u8, blue: u8, opacity: F64 = 1.0 }
 

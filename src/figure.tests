@@ -1,7 +1,7 @@
 import ./crowd
 
 // The pixels of a passenger at midspan that have this color.
-fn pixels_of(color: canvas.Color, walker: Walker, deck: Deck, carrying: Belonging?) -> List<Point> {
+fn pixels_of(color: Color, walker: Walker, deck: Deck, carrying: Belonging?) -> List<Point> {
   var picture = Canvas(100, 80), found = List<Point>()
   picture.placed(
     xy(50.0, 75.0),

@@ -26,12 +26,26 @@ pub fn Canvas.svg(self, width: Size, height: Size, title: Html, frames_per_secon
 
 // Runs `draw` with its origin here. In a film, that's a piece which moves and changes by itself.
 pub fn Canvas.piece(edit self, name: Str, origin: Point, draw: fn(edit Canvas)) {
-  if not @is_filming { return @placed(origin, 1.0, 0.0, draw) }
+  if @is_filming { @move(name, origin, 1, draw) } else { @placed(origin, 1.0, 0.0, draw) }
+}
 
+// A piece that also turns. There are many of these, so they keep to whole units and degrees.
+pub fn Canvas.joint(edit self, name: Str, origin: Point, angle: F64, draw: fn(edit Canvas)) {
+  require @is_filming
+
+  @move(name, origin, 0, (edit pen) => {
+    pen.open("g")
+    pen.reel.set(:angle, numeral(angle.to_degrees(), 0))
+    draw(edit pen)
+    pen.close()
+  })
+}
+
+fn Canvas.move(edit self, name: Str, origin: Point, places: Places, draw: fn(edit Canvas)) {
   (placement, window) = (@placement, @window)
   at = placement.pixel_of(origin)
   @open("g class=\"{name}\"")
-  @reel.move_to(at, 1)
+  @reel.move_to(at, places)
   @placement.origin = xy(0.0, 0.0)
   @window = Plate { ..window, low: window.low.minus(at), high: window.high.minus(at) }
   draw(edit self)
@@ -62,6 +76,52 @@ pub fn Canvas.still(edit self, name: Str, draw: fn(edit Canvas)) {
   @reel.open("g transform=\"matrix({matrix.join(" ")})\"")
   @reel.show(picture)
   @reel.close()
+}
+
+// A path whose points move from frame to frame, by whole units.
+pub fn Canvas.limb(edit self, points: [Point], thickness: F64, color: Color) {
+  require @is_filming
+
+  places = points.map(point => @placement.pixel_of(point))
+  @open("polyline {@stroke(color, thickness)}")
+  @reel.set(:points, places.map(at => "{numeral(at.x, 0)} {numeral(at.y, 0)}").join(" "))
+  @close()
+}
+
+// Lines that move by whole units, each with a round-ended head where it starts. The heads take no
+// room in the file: they're the same lines again, dashed so that only a first dot of each is left.
+pub fn Canvas.pins(
+  edit self,
+  pins: [[Point; 2]],
+  thickness: F64,
+  color: Color,
+  head: Plate,
+  head_color: Color,
+) {
+  require @is_filming
+
+  var outline = Outline(0)
+  for pin in pins { outline.add(pin.map(end => @placement.pixel_of(end))) }
+  @open("g {@stroke(color, thickness)}")
+  @open("path")
+  link = @reel.link()
+  @reel.set(:outline, outline.data())
+  @close()
+  @close()
+
+  @open("g {@stroke(head_color, 2.0 * head.radius)} stroke-dasharray=\".01 999\"")
+  (first, last) = (head.low.x + head.radius, head.high.x - head.radius)
+  for x in [first, (first + last) / 2.0, last] {
+    @open("use xlink:href=\"{link}\" x=\"{numeral(@placement.size_of(x), 1)}\"")
+    @close()
+  }
+
+  @close()
+}
+
+// Whether anything this near to a point would show through the window.
+pub fn Canvas.can_see(self, point: Point, reach: F64) -> Bool {
+  @window.distance(@placement.pixel_of(point)) < @placement.size_of(reach)
 }
 
 fn Canvas.stroke(self, color: Color, thickness: F64) -> Text {

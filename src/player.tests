@@ -156,7 +156,10 @@ fn Player.visit(self, id: Size, seconds: F64, take outer: Setting, edit marks: L
     "" | "svg" | "title" | "g" => for child in node.children {
       @visit(child, seconds, setting, edit marks)
     }
-    "use" => @visit(@linked(node.get("xlink:href")), seconds, setting, edit marks)
+    "use" => {
+      if node.attributes.get("x") is some(x) { setting.transform("translate({x}") }
+      @visit(@linked(node.get("xlink:href")), seconds, setting, edit marks)
+    }
     else => marks.push(setting.mark(node))
   }
 }
@@ -200,10 +203,17 @@ fn Setting.plate_of(self, node: Node) -> Plate? {
 fn Setting.mark(self, node: Node) -> Mark {
   property = if @style.has("stroke") { "stroke" } else { "fill" }
   code = (@style.get(property) else "")[1..].parse_digits(16) else panic("a color")
-  runs = match node.tag {
+  var runs = match node.tag {
     "circle" | "rect" => List<List<Point>>()
     "path" => read_path(node.get("d"))
+    "polyline" => [read_points(node.get("points"))]
     else => panic("an unknown element: {node.tag}")
+  }
+
+  // The dashes begin again with each run, and this leaves only a dot of it.
+  if @style.get("stroke-dasharray") is some(dashes) {
+    if dashes != ".01 999" { panic("unknown dashes") }
+    for edit run in runs { run = [run[0], run[0]] }
   }
 
   Mark {

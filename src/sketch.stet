@@ -9,11 +9,20 @@ pub type Outline { places: Places, text: Text = "", pen: Point = Point { x: 0.0,
 
 pub fn Outline.new(places: Places) -> Outline { Outline { places } }
 
-// Adds a run of straight lines, joined to the last run if it starts where that ended.
+// Adds a run of straight lines.
 pub fn Outline.add(edit self, points: [Point]) {
+  @text.push('m')
+  @go_through(points)
+}
+
+// The same, but joined to the last run if it starts where that ended.
+fn Outline.join(edit self, points: [Point]) {
   is_joined = not @text.is_empty() and @rounded(points[0]) == @pen
-  if not is_joined { @text.push('m') }
-  for point in if is_joined { points[1..] } else { points } {
+  if is_joined { @go_through(points[1..]) } else { @add(points) }
+}
+
+fn Outline.go_through(edit self, points: [Point]) {
+  for point in points {
     next = @rounded(point)
     for step in [next.x - @pen.x, next.y - @pen.y] {
       digits = numeral(step, @places)
@@ -60,7 +69,7 @@ pub fn Sketch.add_path(edit self, points: [Point], style: Str) {
     @style = style
   }
 
-  @outline.add(points)
+  @outline.join(points)
 }
 
 pub fn Sketch.add_plate(edit self, shape: Plate, style: Str) {
