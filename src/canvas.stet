@@ -111,6 +111,7 @@ pub fn Canvas.line(edit self, from: Point, to: Point, thickness: F64, color: Col
 }
 
 pub fn Canvas.path(edit self, points: [Point], thickness: F64, color: Color) {
+  if points.size < 2 { return }
   if @is_filming { return @sketch_path(points, @stroke(color, thickness)) }
   for at in 1..points.size { @line(points[at - 1], points[at], thickness, color) }
 }

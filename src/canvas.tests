@@ -66,6 +66,7 @@ fn draw_sampler(edit canvas: Canvas, frame: Int) {
   })
 
   canvas.path([xy(5.0, 55.0), xy(15.0, 45.0 - step), xy(25.0, 55.0)], 2.0, black)
+  canvas.path([], 2.0, black)
   canvas.line(xy(25.0, 55.0), xy(35.0, 56.0), 2.0, black)
   canvas.line(xy(55.0, 5.0), xy(55.0, 5.0), 2.0, black)
   canvas.polygon([xy(40.0, 40.0), xy(58.0, 44.0), xy(44.0, 58.0)], blue)

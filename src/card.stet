@@ -2,7 +2,7 @@
 import ./ban { draw_ban }
 import ./canvas { Canvas }
 import ./figure { draw_shoe }
-import ./film { Film, Shot }
+import ./film { Film, Shot, frames_per_second }
 import ./geometry { circle, plate, xy }
 import ./lettering { write }
 import ./palette { navy, paper, red, white }
@@ -16,15 +16,36 @@ pub fn draw_frame(film: Film, shot: Shot, width: Width) -> Canvas uses nothing {
   claim before Panel.draw(_, _, _, tick) { tick == shot.tick }
 
   var canvas = Canvas(width, width * 3 / 4)
-  canvas.placed(xy(0.0, 0.0), F64(width) / 1200.0, 0.0, (edit pen) => {
-    pen.fill(plate(-200.0, -200.0, 1400.0, 1100.0), paper)
-    draw_heading(edit pen, film)
-    for panel in Panel.all { panel.draw(edit pen, film, shot.tick) }
-    draw_key(edit pen, film, shot)
+  canvas.placed(
+    xy(0.0, 0.0),
+    F64(width) / 1200.0,
+    0.0,
+    (edit pen) => draw_card(edit pen, film, shot),
+  )
+  canvas
+}
+
+// An SVG that plays these shots. It's made by the same drawing as the frames.
+pub fn draw_svg(film: Film, shots: [Shot], width: Width) -> Text uses nothing {
+  var canvas = Canvas.filming(1200.0, 900.0)
+  for shot in shots {
+    draw_card(edit canvas, film, shot)
+    canvas.end_frame()
+  }
+
+  canvas.svg(width, width * 3 / 4, "Do Not Be This Passenger", F64(frames_per_second))
+}
+
+fn draw_card(edit canvas: Canvas, film: Film, shot: Shot) {
+  claim before Panel.draw(_, _, _, tick) { tick == shot.tick }
+
+  canvas.fill(plate(-200.0, -200.0, 1400.0, 1100.0), paper)
+  draw_heading(edit canvas, film)
+  for panel in Panel.all { panel.draw(edit canvas, film, shot.tick) }
+  draw_key(edit canvas, film, shot)
+  canvas.piece("ban", xy(0.0, 0.0), (edit pen) => {
     if shot.ending is some(seconds) { draw_ban(edit pen, film, seconds) }
   })
-
-  canvas
 }
 
 fn draw_heading(edit canvas: Canvas, film: Film) {

@@ -3,9 +3,10 @@ import ./belongings
 import ./crossing { duration }
 import ./geometry { Plate, direction }
 import ./inquiry { Sample }
-import ./looking { count_in, count_where, shows_only }
+import ./looking { count_in, count_where, shows_only, worst_difference }
 import ./palette { green, orange }
 import ./panel { ring_radius }
+import ./player { Player }
 import ./samples { sample_film }
 
 const upper_view = plate(24.0, 138.0, 938.0, 464.0)
@@ -115,4 +116,47 @@ test "the key explains the dashed ring" {
   expect shows_only(frame, plate(516.0, 865.0, 710.0, 895.0), paper, (edit pen) => {
     write(edit pen, "WHERE HE WOULD BE", xy(522.0, 879.0), 11.5, navy)
   })
+}
+
+// Rounding moves a line in an SVG by up to a fifth of a pixel. A wrong letter would be far off
+// this.
+const rounding = 50
+
+test "an SVG has its frame's heading, captions, readings and key, and its whole ending" {
+  set_time_limit(120s)
+  film = sample_film(:fern)
+  crossing = [0, 500, 700, 701, 780, 1100, duration].map(tick => Shot { tick })
+  ending = [0.25, 1.2, 2.0, 2.2, 3.0].map(seconds => Shot { tick: duration, ending: seconds })
+  shots = crossing + ending
+  player = Player(draw_svg(film, shots, 960))
+  for number, shot in shots {
+    (played, frame) =
+      (player.picture_at(F64(number) / 20.0, 1200, 900), draw_frame(film, shot, 1200))
+    for area in [
+      plate(0.0, 0.0, 1200.0, 136.0),
+      plate(0.0, 470.0, 1200.0, 524.0),
+      plate(942.0, 360.0, 1200.0, 470.0),
+      plate(942.0, 748.0, 1200.0, 860.0),
+      plate(0.0, 858.0, 1200.0, 900.0),
+    ] {
+      expect worst_difference(played, frame, area) <= rounding
+    }
+
+    // The puppets differ from the figures, until the ban has all but covered them.
+    if (shot.ending else 0.0) >= 2.0 {
+      expect worst_difference(played, frame, plate(0.0, 0.0, 1200.0, 900.0)) <= rounding
+    }
+  }
+}
+
+test "an SVG stays on the ban of what he carries, and shows its first frame where it can't play" {
+  set_time_limit(120s)
+  film = sample_film(each(belongings.Belonging.all))
+  shots = [Shot { tick: 0 }, Shot { tick: 900 }, Shot { tick: duration, ending: 6.0 }]
+  player = Player(draw_svg(film, shots, 960))
+  (played, frame) = (player.picture_at(9999.0, 1200, 900), draw_frame(film, shots[2], 1200))
+  expect worst_difference(played, frame, plate(0.0, 0.0, 1200.0, 900.0)) <= rounding
+
+  alone = Player(draw_svg(film, shots[..1], 960))
+  expect player.picture_at(-1.0, 1200, 900).ppm() == alone.picture_at(0.0, 1200, 900).ppm()
 }

@@ -7,7 +7,7 @@ import ./film { Film, Tick }
 import ./geometry { Point, circle, direction, ease, plate, xy }
 import ./lettering { write }
 import ./palette { green, grey, navy, orange, red, white }
-import ./scene { Spot, draw_scene, draw_walker, feet_of, ground }
+import ./scene { Spot, draw_lane, draw_scene, feet_of, ground }
 import ./walker { Walker }
 
 pub table Panel | top: F64 | color: Color | light: Color {
@@ -31,16 +31,18 @@ pub fn Panel.draw(self, edit canvas: Canvas, film: Film, tick: Tick) {
   claim before draw_readings(_, shown) { @is_showing(film, tick, shown) }
   claim before Panel.caption(panel, _, captioned) { panel == self and captioned == tick }
 
-  canvas.placed(xy(0.0, @top), 1.0, 0.0, (edit pen) => {
+  canvas.piece(@name, xy(0.0, @top), (edit pen) => {
     frame = plate(20.0, 0.0, 1180.0, 376.0, 12.0)
     pen.fill(frame, white)
     pen.through(plate(20.0, 40.0, 940.0, 376.0, 12.0), (edit view) => {
-      @draw_view(edit view, film, tick, view_middle.minus(@camera(film, tick)), 1.0)
+      view.piece("view", view_middle.minus(@camera(film, tick)), (edit scene) => {
+        @draw_view(edit scene, film, tick, 1.0)
+      })
     })
 
     pen.through(circle(lens_middle, lens_radius), (edit lens) => {
       origin = lens_middle.minus(@subject(film, tick).times(lens_zoom))
-      @draw_view(edit lens, film, tick, origin, lens_zoom)
+      lens.piece("close-up", origin, (edit scene) => @draw_view(edit scene, film, tick, lens_zoom))
     })
 
     pen.outline(circle(lens_middle, lens_radius), 4.0, navy)
@@ -120,20 +122,23 @@ claim every film: Film, tick: Tick {
   }
 }
 
-fn Panel.draw_view(self, edit canvas: Canvas, film: Film, tick: Tick, origin: Point, zoom: F64) {
+fn Panel.draw_view(self, edit canvas: Canvas, film: Film, tick: Tick, zoom: F64) {
   crossing = @crossing(film, tick)
   center = @subject(film, tick)
-  canvas.placed(origin, zoom, 0.0, (edit pen) => {
+  canvas.placed(xy(0.0, 0.0), zoom, 0.0, (edit pen) => {
     spot = Spot { center, radius: ring_radius, color: @light }
-    draw_scene(edit pen, crossing, film.verdict.culprit, film.banned, spot)
-    match self {
-      :upper => {
-        // He's drawn again, so that the crowd never hides him.
-        draw_walker(edit pen, crossing.walkers[film.verdict.culprit], crossing.deck, film.banned)
-        pen.outline(circle(center, ring_radius), 1.0 + 3.6 / zoom, red)
-      }
-      :lower => draw_dashed_ring(edit pen, center, ring_radius, 12, 1.0 + 3.6 / zoom)
+    culprit = film.verdict.culprit
+    draw_scene(edit pen, crossing, culprit, film.banned, spot)
+    if self is :upper {
+      // He's drawn again, so that the crowd never hides him.
+      draw_lane(edit pen, [crossing.walkers[culprit]], crossing.deck, culprit, film.banned)
     }
+
+    thickness = 1.0 + 3.6 / zoom
+    pen.piece("ring", center, (edit ring) => match self {
+      :upper => ring.outline(circle(xy(0.0, 0.0), ring_radius), thickness, red)
+      :lower => draw_dashed_ring(edit ring, xy(0.0, 0.0), ring_radius, 12, thickness)
+    })
   })
 }
 
@@ -205,12 +210,13 @@ fn draw_readings(edit canvas: Canvas, crossing: Crossing) {
   ]
 
   for row, (label, value, share, color) in readings {
-    y = 285.0 + 31.0 * F64(row)
-    write(edit canvas, label, xy(960.0, y), 10.5, navy)
-    write(edit canvas, value, xy(1160.0, y - 1.0), 13.0, navy, :right)
-    canvas.fill(plate(959.0, y + 10.0, 1161.0, y + 16.0, 3.0), grey.faded(0.25))
-    if share > 0.0 {
-      canvas.fill(plate(959.0, y + 10.0, 965.0 + 196.0 * share, y + 16.0, 3.0), color)
-    }
+    canvas.piece("reading", xy(0.0, 285.0 + 31.0 * F64(row)), (edit pen) => {
+      write(edit pen, label, xy(960.0, 0.0), 10.5, navy)
+      write(edit pen, value, xy(1160.0, -1.0), 13.0, navy, :right)
+      pen.fill(plate(959.0, 10.0, 1161.0, 16.0, 3.0), grey.faded(0.25))
+      if share > 0.0 {
+        pen.fill(plate(959.0, 10.0, 965.0 + 196.0 * share, 16.0, 3.0), color)
+      }
+    })
   }
 }

@@ -8,6 +8,7 @@ import ./figure { draw_figure }
 import ./geometry { Point, plate, xy }
 import ./lettering { write }
 import ./palette { green, navy, red, white }
+import ./puppets { draw_puppets }
 import ./walker { Walker, lanes }
 
 pub const units_per_metre = 19.0
@@ -51,26 +52,49 @@ pub fn draw_scene(
     (carrying == banned) == (walker.ticket == culprit)
   }
 
-  deck = crossing.deck
-  draw_landscape(edit canvas)
-  draw_deck(edit canvas, deck)
-  if spot is some(light) { canvas.disc(light.center, light.radius, light.color) }
-  draw_railing(edit canvas, deck, -edge)
-  for lane in 0..lanes {
-    for walker in crossing.walkers {
-      if walker.lane != lane { continue }
-      draw_walker(edit canvas, walker, deck, carried_by(walker.ticket, culprit, banned))
-    }
+  // The same goes for an SVG's puppets.
+  claim before draw_puppets(_, _, deck, blamed, item) {
+    identical(deck, crossing.deck) and blamed == culprit and item == banned
   }
 
-  draw_railing(edit canvas, deck, edge)
+  // A film draws the bridge anew only for each half unit that it has swung.
+  deck = crossing.deck
+  swing = (2.0 * underfoot(span / 2.0, 0.0, deck).y).round()
+  canvas.still("landscape", (edit pen) => draw_landscape(edit pen))
+  canvas.still("deck {swing}", (edit pen) => draw_deck(edit pen, deck))
+  if spot is some(light) {
+    canvas.piece("spot", light.center, (edit pen) => {
+      pen.disc(xy(0.0, 0.0), light.radius, light.color)
+    })
+  }
+
+  canvas.still("far railing {swing}", (edit pen) => draw_railing(edit pen, deck, -edge))
+  for lane in 0..lanes {
+    walkers = crossing.walkers.filter(walker => walker.lane == lane)
+    draw_lane(edit canvas, walkers, deck, culprit, banned)
+  }
+
+  canvas.still("near railing {swing}", (edit pen) => draw_railing(edit pen, deck, edge))
   if deck.sway() > 4.0 * calm_sway { draw_sway_arrows(edit canvas, deck) }
 }
 
-pub fn draw_walker(edit canvas: Canvas, walker: Walker, deck: Deck, carrying: Belonging?) {
-  canvas.placed(feet_of(walker, deck), 1.0, 0.0, (edit pen) => {
-    draw_figure(edit pen, walker, deck, carrying)
-  })
+// Draws people who are in one lane.
+pub fn draw_lane(
+  edit canvas: Canvas,
+  walkers: [Walker],
+  deck: Deck,
+  culprit: Size,
+  banned: Belonging,
+) {
+  if canvas.is_filming {
+    return draw_puppets(edit canvas, walkers, deck, culprit, banned)
+  }
+
+  for walker in walkers {
+    canvas.placed(feet_of(walker, deck), 1.0, 0.0, (edit pen) => {
+      draw_figure(edit pen, walker, deck, carried_by(walker.ticket, culprit, banned))
+    })
+  }
 }
 
 // Paints the ground between two positions, as far as `reach` to each side of the path's middle.
