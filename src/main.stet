@@ -7,21 +7,41 @@ import ./crossing { Crossing, duration }
 import ./film { Film, Shot, frames_per_second }
 import ./frames { Interval }
 import ./inquiry
+import ./movie
+
+type Format = ppm | svg
 
 // Makes an animated safety card about the one person without whom a footbridge wouldn't have
-// wobbled. Its frames are saved as PPM files in FOLDER, or printed if that is -.
+// wobbled. NAME is a file for an SVG that plays in a browser, or a folder for frames as PPM files.
+// If it is -, they're printed.
 //
 // Warning: saving frames removes any frame-NNNN.ppm that's in the folder, without asking.
 data Options {
-  folder: cli.FileOrDash,
+  name: cli.FileOrDash,
+  format: Format?,               // svg if NAME ends in .svg, and otherwise ppm
   seed: Int = 1,                 // choose the crowds
   belonging: Belonging = :fern,  // what he carries
-  width: Width = 960,            // of a frame, in pixels
-  interval: Interval = 1,        // keep one frame in N, ending with the last
+  width: Width = 960,            // of the picture, in pixels
+  interval: Interval = 1,        // keep one ppm frame in N, ending with the last
 }
 
 Options is cli.Cli {
-  folder as "FOLDER", belonging as "--belonging", interval as "--every N"
+  name as "NAME", format as "--format FORMAT", belonging as "--belonging", interval as "--every N"
+}
+
+fn Options.chosen_format(self) -> Format { @format else format_for(@name.text()) }
+
+fn format_for(name: Str) -> Format {
+  if name.lower_ascii().ends_with(".svg") { :svg } else { :ppm }
+}
+
+fn read_options() -> Options {
+  options = cli.read<Options>("passenger")
+  if options.chosen_format() is :svg and options.interval != 1 {
+    fail cli.invalid("passenger", "--every has to be 1 for an SVG, which has the whole film")
+  }
+
+  options
 }
 
 spec fn ends_by_banning(film: Film, shots: [Shot], belonging: Belonging) -> Bool {
@@ -40,9 +60,21 @@ fn make_card(options: Options) {
     ends_by_banning(film, shots, options.belonging)
   }
 
-  // The folder comes first, so that nobody waits for the search to hear of a mistake in its name.
-  folder = options.folder.path()
-  if folder is some(path) { io.make_folders(path) }
+  claim before movie.write_svg(film, shots, _, _) {
+    ends_by_banning(film, shots, options.belonging)
+  }
+
+  // Saving an SVG never removes or writes a frame.
+  claim if options.chosen_format() is :svg { frames.save_frames never called }
+
+  // The name comes first, so that nobody waits for the search to hear of a mistake in it.
+  format = options.chosen_format()
+  if options.name.file() is some(file) {
+    match format {
+      :ppm => io.make_folders(file.path())
+      :svg => movie.make_way(file)
+    }
+  }
 
   film = Film(inquiry.investigate(options.seed), options.belonging)
   tell("It was passenger {film.verdict.culprit + 1} of crowd {film.verdict.crowd_number + 1}.")
@@ -50,7 +82,13 @@ fn make_card(options: Options) {
   tell("Without him: {outcome(film.lower[duration])}.")
 
   shots = frames.thin_out(film.shots(), options.interval)
-  if folder is some(path) {
+  if format is :svg {
+    movie.write_svg(film, shots, options.width, options.name.path())
+    seconds = F64(shots.size) / F64(frames_per_second)
+    return tell("Wrote a film of {seconds.to_fixed(2)} seconds.")
+  }
+
+  if options.name.path() is some(path) {
     frames.save_frames(film, shots, options.width, path)
   } else {
     frames.print_frames(film, shots, options.width)
@@ -65,11 +103,11 @@ fn outcome(end: Crossing) -> Text {
   "{millimetres} mm of sway, {end.most_in_step} in step, {end.arrived()} of {end.walkers.size} arrived"
 }
 
-// Standard output is kept for the frames.
+// Standard output is kept for the film.
 fn tell(line: Str) { Log.line("{system.unquoted_line(line)}") }
 
 fn main() -> u8 {
-  options = cli.read<Options>("passenger") catch e { return cli.report(e) }
+  options = read_options() catch e { return cli.report(e) }
   make_card(options) catch e { return io.report(1, "passenger: {e}") }
   0
 }
