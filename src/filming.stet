@@ -2,6 +2,9 @@
 // between two pieces becomes a picture, which is stored once however many frames show it.
 part of canvas
 
+// A browser paints these about twice as fast as round ones.
+const square_ends = ` stroke-linecap="butt" stroke-linejoin="bevel"`
+
 // A blank film, in the units of the SVG's `viewBox`.
 pub fn Canvas.filming(width: F64, height: F64) -> Canvas {
   Canvas { ..Canvas(0, 0), window: plate(0.0, 0.0, width, height), is_filming: true }
@@ -44,8 +47,8 @@ pub fn Canvas.joint(edit self, name: Str, origin: Point, angle: F64, draw: fn(ed
 fn Canvas.move(edit self, name: Str, origin: Point, places: Places, draw: fn(edit Canvas)) {
   (placement, window) = (@placement, @window)
   at = placement.pixel_of(origin)
-  @open("g class=\"{name}\"")
-  @reel.move_to(at, places)
+  @show_sketch()
+  @reel.open_at("g class=\"{name}\"", at, places)
   @placement.origin = xy(0.0, 0.0)
   @window = Plate { ..window, low: window.low.minus(at), high: window.high.minus(at) }
   draw(edit self)
@@ -78,12 +81,16 @@ pub fn Canvas.still(edit self, name: Str, draw: fn(edit Canvas)) {
   @reel.close()
 }
 
+// Whether things are drawn larger than life, so that their finer points are worth playing.
+pub fn Canvas.is_close_up(self) -> Bool { @placement.size_of(1.0) > 1.5 }
+
 // A path whose points move from frame to frame, by whole units.
 pub fn Canvas.limb(edit self, points: [Point], thickness: F64, color: Color) {
   require @is_filming
 
   places = points.map(point => @placement.pixel_of(point))
-  @open("polyline {@stroke(color, thickness)}")
+  ends = if @is_close_up() { "" } else { square_ends }
+  @open("polyline {@stroke(color, thickness)}{ends}")
   @reel.set(:points, places.map(at => "{numeral(at.x, 0)} {numeral(at.y, 0)}").join(" "))
   @close()
 }
@@ -102,7 +109,7 @@ pub fn Canvas.pins(
 
   var outline = Outline(0)
   for pin in pins { outline.add(pin.map(end => @placement.pixel_of(end))) }
-  @open("g {@stroke(color, thickness)}")
+  @open("g {@stroke(color, thickness)}{square_ends}")
   @open("path")
   link = @reel.link()
   @reel.set(:outline, outline.data())
@@ -111,7 +118,9 @@ pub fn Canvas.pins(
 
   @open("g {@stroke(head_color, 2.0 * head.radius)} stroke-dasharray=\".01 999\"")
   (first, last) = (head.low.x + head.radius, head.high.x - head.radius)
-  for x in [first, (first + last) / 2.0, last] {
+  shares: List<F64> = if @is_close_up() { [0.0, 0.33, 0.67, 1.0] } else { [0.1, 0.9] }
+  for share in shares {
+    x = first + (last - first) * share
     @open("use xlink:href=\"{link}\" x=\"{numeral(@placement.size_of(x), 1)}\"")
     @close()
   }

@@ -280,10 +280,10 @@ fn Sight.expect_people(self, crossing: Crossing) {
 
     color = if walker.is_in_step() { orange } else { navy }
     for side in [-1.0, 1.0] {
-      for along in [-0.6, 1.0, 2.6] {
+      for along in [-0.6, 0.5, 1.5, 2.6] {
         spot = @on_card(feet.plus(pose.foot(side)).plus(xy(along, 0.0)))
         heels_and_toes.push((spot, color))
-        if is_inside and along != 1.0 {
+        if is_inside {
           expect shoes.any(((place, ink)) => is_at(place, spot) and ink == color)
         }
       }

@@ -72,9 +72,15 @@ fn draw_body(edit canvas: Canvas, walker: Walker, deck: Deck, origin: Point, car
   canvas.joint(name, hips, pose.rocking(), (edit pen) => {
     (left, right) = (xy(-2.8, -8.2), xy(2.8, -8.2))
     hands = [-1.0, 1.0].map(side => hand_of(side, pose.waddle, 0.0, carrying))
-    pen.limb([hands[0], left, right, hands[1]], 2.1, skin_of(walker.ticket))
-    sleeves = [left.toward(hands[0], 0.7), left, right, right.toward(hands[1], 0.7)]
-    pen.limb(sleeves, 2.4, shirt_of(walker.ticket))
+    arms = [hands[0], left, right, hands[1]]
+    if pen.is_close_up() {
+      pen.limb(arms, 2.1, skin_of(walker.ticket))
+      sleeves = [left.toward(hands[0], 0.7), left, right, right.toward(hands[1], 0.7)]
+      pen.limb(sleeves, 2.4, shirt_of(walker.ticket))
+    } else {
+      pen.limb(arms, 2.1, shirt_of(walker.ticket))
+    }
+
     pen.still(name, (edit trunk) => draw_trunk(edit trunk, walker.ticket, carrying))
   })
 }

@@ -5,6 +5,9 @@ import ./geometry { Point }
 // A frame comes on this many seconds early, so that a viewer's rounding can't show the one before.
 const lead = 0.002
 
+// What moves is hidden by moving it here, which a browser does much faster than hiding it outright.
+const offstage = Point { x: 0.0, y: -9999.0 }
+
 pub table Attribute | markup: Str {
   display           | "display"
   offset            | "transform"
@@ -42,6 +45,17 @@ pub fn Reel.new() -> Reel { Reel {} }
 
 // Opens an element inside the open one. `start` is what goes between the brackets of its first tag.
 pub fn Reel.open(edit self, start: Str) {
+  @enter(start, none)
+  @set(:display, "inline")
+}
+
+// Opens an element that moves, with its origin here, to this many decimal places.
+pub fn Reel.open_at(edit self, start: Str, origin: Point, places: Places) {
+  @enter(start, origin)
+  @elements[@cursor().element].move_to(origin, places, @frame)
+}
+
+fn Reel.enter(edit self, start: Str, origin: Point?) {
   cursor = @cursor()
   siblings = @elements[cursor.element].children[cursor.passed..]
 
@@ -49,18 +63,21 @@ pub fn Reel.open(edit self, start: Str) {
   candidates = if start == "use" { siblings.first_items(1) } else { siblings }
   skipped = candidates.find_where(sibling => @elements[sibling].start == start)
   if skipped is none {
-    @elements.push(Element { start, first_frame: @frame })
-    added = @elements.size - 1
-    @elements[cursor.element].children.insert(cursor.passed, added)
-    born = @elements[cursor.element].first_frame
-    if born < @frame { @elements[added].set(:display, "none", born) }
+    var added = Element { start, first_frame: @frame, home: origin }
+    parents_first = @elements[cursor.element].first_frame
+    if parents_first < @frame {
+      added.home = origin.map(_ => offstage)
+      added.hide(parents_first)
+    }
+
+    @elements.push(added)
+    @elements[cursor.element].children.insert(cursor.passed, @elements.size - 1)
   }
 
   at = cursor.passed + (skipped else 0)
   @hide_until(at)
   @cursors[@cursors.size - 1].passed = at + 1
   @cursors.push(Cursor { element: @elements[cursor.element].children[at] })
-  @set(:display, "inline")
 }
 
 pub fn Reel.close(edit self) {
@@ -79,15 +96,6 @@ pub fn Reel.end_frame(edit self) {
 // Gives the open element a value for this frame.
 pub fn Reel.set(edit self, attribute: Attribute, value: Str) {
   @elements[@cursor().element].set(attribute, value, @frame)
-}
-
-// Puts the open element's origin here, to this many decimal places.
-pub fn Reel.move_to(edit self, origin: Point, places: Places) {
-  edit element = @elements[@cursor().element]
-  home = element.home else origin
-  element.home = home
-  (x, y) = (numeral(origin.x - home.x, places), numeral(origin.y - home.y, places))
-  element.set(:offset, if y == "0" { x } else { "{x} {y}" }, @frame)
 }
 
 // Returns a link by which other elements can refer to the open one.
@@ -114,8 +122,18 @@ fn Reel.cursor(self) -> Cursor { @cursors[@cursors.size - 1] }
 fn Reel.hide_until(edit self, end: Size) {
   cursor = @cursor()
   for at in cursor.passed..end {
-    @elements[@elements[cursor.element].children[at]].set(:display, "none", @frame)
+    @elements[@elements[cursor.element].children[at]].hide(@frame)
   }
+}
+
+fn Element.hide(edit self, frame: Int) {
+  if @home is none { @set(:display, "none", frame) } else { @move_to(offstage, 0, frame) }
+}
+
+fn Element.move_to(edit self, origin: Point, places: Places, frame: Int) {
+  home = @home else panic("an element that moves is always opened with an origin")
+  (x, y) = (numeral(origin.x - home.x, places), numeral(origin.y - home.y, places))
+  @set(:offset, if y == "0" { x } else { "{x} {y}" }, frame)
 }
 
 fn Element.set(edit self, attribute: Attribute, value: Str, frame: Int) {

@@ -68,8 +68,7 @@ test "it plays back whatever came, went, changed or was put in another order" (
 test "a long wait costs no more than a short one, and ends on the right frame" {
   var reel = Reel()
   for frame in 0..1500 {
-    reel.open("a")
-    reel.move_to(xy(10.0, if frame < 7 { 5.0 } else if frame < 1498 { 6.5 } else { 3.0 }), 1)
+    reel.open_at("a", xy(10.0, if frame < 7 { 5.0 } else if frame < 1498 { 6.5 } else { 3.0 }), 1)
     reel.close()
     reel.end_frame()
   }
@@ -86,5 +85,29 @@ test "a long wait costs no more than a short one, and ends on the right frame" {
     (1498.0, " translate(0 -2)"),
   ] {
     expect player.node_at(id, frame / 20.0).get("transform") == "translate(10 5){offset}"
+  }
+}
+
+test "what moves is far above the picture until it enters, and after it has left" {
+  var reel = Reel()
+  for frame in 0..4 {
+    if frame is 1 | 2 {
+      reel.open_at("g", xy(10.0, F64(frame)), 0)
+      reel.show(reel.keep("<circle cx=\"0\" cy=\"0\" r=\"1\" fill=\"#000000\"/>"))
+      reel.close()
+    }
+
+    reel.end_frame()
+  }
+
+  player = Player(reel.markup(20.0))
+  for (seconds, place) in [
+    (-1.0, offstage),
+    (0.0, offstage),
+    (0.05, xy(10.0, 1.0)),
+    (0.1, xy(10.0, 2.0)),
+    (0.15, offstage),
+  ] {
+    expect player.marks_at(seconds).map(mark => mark.origin) == [place]
   }
 }

@@ -144,25 +144,29 @@ fn draw_signpost(edit canvas: Canvas, foot: Point, text: Str) {
   write(edit canvas, text, foot.minus(xy(0.0, 33.0)), 11.0, white, :center)
 }
 
+// It's drawn a color at a time, so that an SVG has few shapes to replace whenever it moves.
 fn draw_deck(edit canvas: Canvas, deck: Deck) {
-  for plank in 0..planks {
-    // Each plank reaches a little under the next, so that no water shows between them.
-    from = span * F64(plank) / F64(planks)
-    to = min(span, from + span / F64(planks) + 0.06)
-    (near_from, near_to) = (underfoot(from, edge, deck), underfoot(to, edge, deck))
-    for (top, depth, color) in [(8.0, 20.0, rgb(0x93c4da)), (-1.0, 9.0, rgb(0x5d7187))] {
-      (upper, lower) = (xy(0.0, top), xy(0.0, depth))
-      canvas.polygon(
-        [near_from.plus(upper), near_to.plus(upper), near_to.plus(lower), near_from.plus(lower)],
-        color,
-      )
-    }
+  length = span / F64(planks)
+  side = List.filled_by(planks, plank => {
+    // Each piece reaches a little under the next, so that no water shows between them.
+    from = length * F64(plank)
+    (underfoot(from, edge, deck), underfoot(min(span, from + length + 0.06), edge, deck))
+  })
 
-    color = if plank % 2 == 0 { white } else { rgb(0xf0f2f3) }
-    canvas.polygon(
-      [underfoot(from, -edge, deck), underfoot(to, -edge, deck), near_to, near_from],
-      color,
-    )
+  for (top, depth, color) in [(8.0, 20.0, rgb(0x93c4da)), (-1.0, 9.0, rgb(0x5d7187))] {
+    (upper, lower) = (xy(0.0, top), xy(0.0, depth))
+    for (from, to) in side {
+      canvas.polygon([from.plus(upper), to.plus(upper), to.plus(lower), from.plus(lower)], color)
+    }
+  }
+
+  // In the same way, the white planks reach under the grey ones.
+  for (first, overlap, color) in [(0, 0.06, white), (1, 0.0, rgb(0xf0f2f3))] {
+    for plank in first..planks by 2 {
+      (from, to) = (max(0.0, length * F64(plank) - overlap), length * F64(plank + 1) + overlap)
+      corners = [(from, -edge), (to, -edge), (to, edge), (from, edge)]
+      canvas.polygon(corners.map(((position, across)) => underfoot(position, across, deck)), color)
+    }
   }
 }
 
