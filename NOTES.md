@@ -25,9 +25,10 @@ None.
 - A swinging bridge slows everyone who hasn't crossed it to a shuffle, so the upper crowd is stranded.
 - The search only looks at crowds that tip while nearly everyone is on the bridge, and only suspects
   people who are among the first into step. It may pass over a crowd whose culprit is someone else.
-- The dashed green ring stands out, and the key calls it "WHERE HE WOULD BE". Nothing washes out his
-  neighbors' shoes.
-- The two views are lined up until the slow motion ends, and both rings are always in view.
+- The dashed green ring stands out, and the key calls it "WHERE HE WOULD BE". Each ring has a spot of
+  light on the ground under the crowd, and nothing washes out his neighbors' shoes.
+- The two views are lined up until the slow motion ends, and both rings are always in view. The
+  front of the lower crowd may walk out of its view meanwhile, until that catches up.
 - `--format` is `ppm` or `svg`. Without it, a name that ends in `.svg`, in any letter case, means
   `svg`, and any other means `ppm`. With `svg`, an `--every` other than 1 is a wrong command line.
 - The SVG is at most 20 MB, and needs no script, font or other file. It plays once and stays on the
@@ -35,7 +36,7 @@ None.
 - At n/20 seconds the SVG shows frame n, with exactly its captions, readings and orange shoes. The
   people, the deck and the rings are within two pixels of their places at width 960.
 - Saving an SVG makes any missing folders, and replaces the file whole or not at all. A name that's a
-  folder exits 1 before the search. Other files are left alone.
+  folder, or ends in a slash, exits 1 before the search. Other files are left alone.
 - Saving frames first removes the folder's `frame-NNNN.ppm` files, which are those with exactly four
   digits, whoever made them. `--help` and README.md warn of that. Other files and all folders are
   left alone. Saved frames are numbered from 0 with no gaps.

@@ -5,13 +5,30 @@ same people cross without one man, and everyone arrives normally. He is circled 
 frame prohibits his fern.
 
     stet build
+    tmp/main card.svg                                 # the whole film in one file
+    chromium card.svg                                 # watch it, in this or another browser
+    tmp/main card.svg --seed 8 --belonging teapot     # another crowd, and another ban
     tmp/main frames                                   # frames/frame-0000.ppm and on
     tmp/main stills --seed 8 --every 100              # ten stills, ending with the ban
-    tmp/main - --width 480 --belonging teapot > film.ppm
+    tmp/main - --width 480 > film.ppm
 
+A name that ends in `.svg` gets an SVG, and any other a folder of frames, unless `--format` says
+otherwise. `-` prints them. `--help` lists the options.
+
+## The SVG
+It's about **15 MB**, and needs no script, font or other file. It plays once, for about 45 seconds,
+and stays on the ban. Reload it to watch again. It's the same film as the frames, with slightly
+simpler people. An existing file is replaced whole or not at all.
+
+Measured in headless Chromium 156 at 960 by 720, on four cores with no graphics card, it plays at
+**19.7 to 20 pictures a second** opened directly, and **15 to 19** as an image on a page. It takes two
+seconds to load. A browser that falls behind skips pictures and keeps time. No other browser has been
+tried. `slow/browser.py` repeats the measurement.
+
+## The frames
 A film is about 900 frames, to be played at 20 a second. At the usual 960 by 720 that's **1.9 GB**,
-and about 20 seconds' work on four cores. With `-` for the folder, the frames are printed one after
-another, so they can be piped straight into a video encoder. `--help` lists the options.
+and about 20 seconds' work on four cores. Printed frames come one after another, so they can be piped
+straight into a video encoder.
 
 **Warning:** saving frames removes any `frame-NNNN.ppm` that's in the folder, without asking, even if
 another program wrote it.
@@ -47,15 +64,21 @@ with nobody in step at every tick, and a wild one has a tick with 100 mm and a t
 someone is in step, who needn't be him, and the one about the bridge's movement waits until it's
 wild. The lower caption says that everyone has arrived just when they have. The shots never run
 backward. Whatever `--every` is, the last one that's sent to be drawn is the end of the ban, in a
-film that bans the `--belonging` that was asked for.
+film that bans the `--belonging` that was asked for, in either format. The two views are given the
+same place to look at until the slow motion ends.
 
 **The drawing,** as far as what each part is given to draw. No proof says that a part is drawn at
 all, or what its pixels are.
 - A panel's view, close-up and readings are given its own crossing at that tick, and the planks,
   railings and people of a scene are given the same deck.
 - In a scene's crowd, he is given the banned thing and nobody else is. A figure's shoes are marked as
-  in step just when it is.
+  in step just when it is, and an SVG's legs are given orange shoes just then.
 - The sign is given the banned thing, and "STILL PERMITTED" never is.
+- An SVG is given the same things. But it reuses its pictures of the bridge and of each person, and
+  that it plays back what was drawn is only tested.
+
+**Saving an SVG** never runs the code that saves or removes frames, and the film is only written by
+the library's all-or-nothing save.
 
 The compiler also checks that no clock, file or fresh randomness reaches the search or the drawing.
 
@@ -63,14 +86,22 @@ The compiler also checks that no clock, file or fresh randomness reaches the sea
 - The forces, the sway and who counts as in step, against a plain version of the equations and a
   textbook resonance. That people set out with unrelated strides.
 - That the search ends. It has for seeds 0 to 109, usually within 10 seconds and always within 1,400
-  crowds. The tests only search seeds 8 and 9.
-- On seven crowds, six of them picked for being odd: that the red circle follows him and stays in
-  view, that the dashed ring follows his gap, that the first 30 into step are within 11 m of him and
-  share his rhythm, that all five parts of the story appear for at least three seconds, and that
-  only the upper panel has orange shoes.
+  crowds. The tests only search seeds 8, 9, 48 and 63.
+- On seven crowds, six of them picked for being odd: that the red circle follows him, that the
+  dashed ring follows his gap, that both stay in view, that nothing dims the people around him, that
+  the first 30 into step are within 11 m of him and share his rhythm, that all five parts of the
+  story appear for at least three seconds, and that only the upper panel has orange shoes.
 - On one crowd, by reading the pixels: the captions, the readings, the key, where the people stand,
   and for each belonging, the close-up and the last frame. The planks and cables are measured on a
   deck that one giant swings.
 - That a seed repeats its film, and that the frames are saved in order as well-formed PPM.
 - That a save removes only `frame-NNNN.ppm` files, and never mixes two films, even if it's cut short
   or another run shares the folder.
+- That the SVG is the same film, by playing it back: every person, shoe and ring and the deck, within
+  1.2 pixels at width 960, in every 13th frame of one film and in 13 frames of seven. On one crowd,
+  its words, its ending for each belonging, and its first frame where nothing can animate.
+  `slow/browser.py` compares ten frames in a real browser.
+- That the SVG is under 20 MB, on three seeds. Its size follows the count of frames, and it would
+  take about 1,150 to reach that. The longest film seen has 919.
+- That the same options repeat an SVG byte for byte, and that its file is the old one or a whole new
+  one, even if the save is cut short or another run shares the file.
