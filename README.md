@@ -21,7 +21,7 @@ and stays on the ban. Reload it to watch again. It's the same film as the frames
 simpler people. An existing file is replaced whole or not at all.
 
 Measured in headless Chromium 156 at 960 by 720, on four cores with no graphics card, it plays at
-**19.7 to 20 pictures a second** opened directly, and **15 to 19** as an image on a page. It takes two
+**19.5 to 20 pictures a second** opened directly, and **15 to 19** as an image on a page. It takes two
 seconds to load. A browser that falls behind skips pictures and keeps time. No other browser has been
 tried. `slow/browser.py` repeats the measurement.
 
@@ -101,7 +101,7 @@ The compiler also checks that no clock, file or fresh randomness reaches the sea
   1.2 pixels at width 960, in every 13th frame of one film and in 13 frames of seven. On one crowd,
   its words, its ending for each belonging, and its first frame where nothing can animate.
   `slow/browser.py` compares ten frames in a real browser.
-- That the SVG is under 20 MB, on three seeds. Its size follows the count of frames, and it would
-  take about 1,150 to reach that. The longest film seen has 919.
+- That the SVG is under 20 MB, on three seeds. Nothing enforces that, but films differ little: those
+  of seeds 0 to 54 have 886 to 919 frames, and the shortest and longest both come to under 16 MB.
 - That the same options repeat an SVG byte for byte, and that its file is the old one or a whole new
   one, even if the save is cut short or another run shares the file.
