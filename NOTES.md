@@ -1,7 +1,10 @@
 # Notes
 
 ## Open questions
-None.
+- What should `--resume` do in a folder that holds another film's frames, as when `--seed`, `--width`,
+  `--every` or `--belonging` is forgotten? Keeping them would break rule 8, and replacing them would
+  throw away the work that `--resume` is meant to save, so it refuses. The price is that a save which
+  was stopped before it had removed an older film has to be run again without `--resume`.
 
 ## Rules that must always hold
 1. The blame is earned. With him the bridge swings wildly, without him it stays calm and everyone
@@ -17,6 +20,9 @@ None.
 9. The SVG and the frames show the same crossing: the same people in the same places, in the same
    shoes, at the same moment.
 10. The file that's named for an SVG never holds part of a film.
+11. However often a save is stopped and resumed, it ends with the frames of one that was never
+    stopped, byte for byte.
+12. A frame that's kept isn't written again, and the user's other files in the folder are left alone.
 
 ## Other rules
 - The culprit must be the only one, so a crowd in which two people would each do is passed over. He
@@ -37,11 +43,19 @@ None.
   people, the deck and the rings are within two pixels of their places at width 960.
 - Saving an SVG makes any missing folders, and replaces the file whole or not at all. A name that's a
   folder, or ends in a slash, exits 1 before the search. Other files are left alone.
-- Saving frames first removes the folder's `frame-NNNN.ppm` files, which are those with exactly four
-  digits, whoever made them. `--help` and README.md warn of that. Other files and all folders are
-  left alone. Saved frames are numbered from 0 with no gaps.
-- A save of frames that's cut short leaves the start of one film. After a power cut, recent frames
-  may be missing or empty.
+- Without `--resume`, saving frames first removes the folder's `frame-NNNN.ppm` files, which are those
+  with exactly four digits, whoever made them. `--help` and README.md warn of that. Other files and
+  all folders are left alone. Saved frames are numbered from 0 with no gaps.
+- A save of frames that's cut short leaves the start of one film, and any frames that it kept. After
+  a power cut, recent frames may be missing, empty, cut off or partly zeros.
+- `--resume` keeps the film's whole frames, whichever run saved them, and writes only the others. A
+  `frame-NNNN.ppm` that's empty, cut off, partly zeros, a link or no picture counts as missing, and
+  is removed even if it's past the film's end.
+- If such a file is longer than a frame, or is a whole picture but not the film's frame of that
+  number, `--resume` exits 1, names the file and changes nothing.
+- With `--resume`, "Kept 8/10 frames." follows the verdict, and the last line counts only the frames
+  that this run wrote. Finishing the last tenth of a long save takes under half the time of all of it.
+- `--resume` with `-` or an SVG is a wrong command line, whose message names `--resume`.
 - Runs that share a folder take turns, unless its disk has no locks. The last one's film stays.
 - The height is three quarters of the width, rounded down. The width is from 4 to 7680 pixels.
 - The verdict goes to standard error. The exit code is 2 for a wrong command line, and 1 if the film
