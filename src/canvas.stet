@@ -29,12 +29,22 @@ fn Placement.pixels_of(self, shape: Plate) -> Plate {
 
 fn Placement.size_of(self, length: F64) -> F64 { length * @axis.length() }
 
+// One row of pixels in every `step`, one of which is the row `including`.
+pub data Rows { step: Step, including: Size }
+
+type Step = Int where it >= 1
+
+pub const every_row = Rows { step: 1, including: 0 }
+
+fn Rows.has(self, row: Size) -> Bool { @step == 1 or row % @step == @including % @step }
+
 pub type Canvas {
   pub readonly width: Size,
   pub readonly height: Size,
   pixels: List<u8>,  // Red, green and blue, a row at a time from the top.
   placement: Placement,
   window: Plate,  // In pixels. Nothing is painted outside it.
+  rows: Rows,     // Only these are painted.
   pub readonly is_filming: Bool = false,
   reel: Reel = Reel(),
   sketch: Sketch = Sketch(),  // What has been drawn since the reel was last given a picture.
@@ -43,17 +53,33 @@ pub type Canvas {
   claim @pixels.size == @width * @height * 3
 
 // A white picture, on which a unit is a pixel.
-pub fn Canvas.new(width: Size, height: Size) -> Canvas {
+pub fn Canvas.new(width: Size, height: Size, rows: Rows = every_row) -> Canvas {
   Canvas {
     width,
     height,
     pixels: List.filled(width * height * 3, u8(255)),
     placement: unmoved,
     window: plate(0.0, 0.0, F64(width), F64(height)),
+    rows,
   }
 }
 
-pub fn Canvas.ppm(self) -> List<u8> { concat(["P6\n{@width} {@height}\n255\n", @pixels]) }
+pub fn Canvas.ppm(self) -> List<u8> { concat([ppm_header(@width, @height), @pixels]) }
+
+fn ppm_header(width: Size, height: Size) -> Text { "P6\n{width} {height}\n255\n" }
+
+// Whether a PPM is of this size, and has the same pixels in the rows that are painted.
+pub fn Canvas.agrees_with(self, ppm: [u8]) -> Bool {
+  pixels = ppm.strip_prefix(ppm_header(@width, @height)) else return false
+  if pixels.size != @pixels.size { return false }
+
+  for row in 0..@height {
+    (start, end) = (row * @width * 3, (row + 1) * @width * 3)
+    if @rows.has(row) and pixels[start..end] != @pixels[start..end] { return false }
+  }
+
+  true
+}
 
 pub fn Canvas.color_at(self, column: Size, row: Size) -> Color {
   require column < @width and row < @height
@@ -147,6 +173,8 @@ inline fn Canvas.paint(edit self, extent: Plate, color: Color, distance: fn(Poin
   top = max(reach.low.y, window.low.y).floor().to_int_clamped(0, @height)
   bottom = min(reach.high.y, window.high.y).ceil().to_int_clamped(0, @height)
   for row in top..bottom {
+    if not @rows.has(row) { continue }
+
     for column in left..right {
       center = xy(F64(column) + 0.5, F64(row) + 0.5)
       var depth = -distance(center.minus(placement.origin).along(inverse)) * scale

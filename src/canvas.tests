@@ -13,6 +13,27 @@ test "a PPM is its header, and then its pixels in reading order" {
   expect canvas.ppm() == concat(["P6\n2 1\n255\n", [255, 255, 255], "ABC"])
 }
 
+test "a canvas that paints only some rows notices a change in just those rows" (including: u8) {
+  step = each(1..=4)
+  var whole = Canvas(5, 8), partial = Canvas(5, 8, Rows { step, including })
+  whole.disc(xy(2.0, 4.5), 3.0, black)
+  partial.disc(xy(2.0, 4.5), 3.0, black)
+  expect partial.agrees_with(whole.ppm())
+
+  for at in 0..whole.pixels.size {
+    var changed = copy whole
+    changed.pixels[at] ^= 1
+    expect partial.agrees_with(changed.ppm()) == ((at / 15 - Int(including)) % step != 0)
+  }
+}
+
+test "a canvas doesn't agree with a PPM of another shape or length" {
+  ppm = Canvas(2, 3).ppm()
+  expect not Canvas(3, 2).agrees_with(ppm)
+  expect not Canvas(2, 3).agrees_with(ppm[..ppm.size - 1])
+  expect not Canvas(2, 3).agrees_with(concat([ppm, [255]]))
+}
+
 test "each shape covers its area, however it's turned" (turn: u8) {
   (shape, area) = each((0, pi * 25.0), (1, 32.0 + pi * 4.0), (2, 24.0), (3, pi * 20.0))
   var canvas = Canvas(40, 40)

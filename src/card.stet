@@ -1,6 +1,6 @@
 // A whole frame: the heading, the two panels and the key. The card is 1200 units by 900.
 import ./ban { draw_ban }
-import ./canvas { Canvas }
+import ./canvas { Canvas, Rows, every_row }
 import ./figure { draw_shoe }
 import ./film { Film, Shot, frames_per_second }
 import ./geometry { circle, plate, xy }
@@ -12,10 +12,14 @@ import ./scene { exaggeration }
 // In pixels. The upper limit is that of an 8K screen, and keeps a frame within memory.
 pub type Width = Int where 4 <= it <= 7680
 
-pub fn draw_frame(film: Film, shot: Shot, width: Width) -> Canvas uses nothing {
+// This many rows are close enough together to cross whatever tells one film's frame from another's.
+const rows_to_compare = 48
+
+pub fn draw_frame(film: Film, shot: Shot, width: Width, rows: Rows = every_row) -> Canvas
+    uses nothing {
   claim before Panel.draw(_, _, _, tick) { tick == shot.tick }
 
-  var canvas = Canvas(width, width * 3 / 4)
+  var canvas = Canvas(width, width * 3 / 4, rows)
   canvas.placed(
     xy(0.0, 0.0),
     F64(width) / 1200.0,
@@ -23,6 +27,13 @@ pub fn draw_frame(film: Film, shot: Shot, width: Width) -> Canvas uses nothing {
     (edit pen) => draw_card(edit pen, film, shot),
   )
   canvas
+}
+
+// Whether a PPM is this frame. To be much quicker than drawing it, this only compares evenly spaced
+// rows, which shift as the film goes on.
+pub fn is_frame_of(ppm: [u8], film: Film, shot: Shot, width: Width) -> Bool uses nothing {
+  rows = Rows { step: max(1, width * 3 / 4 / rows_to_compare), including: shot.tick }
+  draw_frame(film, shot, width, rows).agrees_with(ppm)
 }
 
 // An SVG that plays these shots. It's made by the same drawing as the frames.

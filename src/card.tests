@@ -160,3 +160,33 @@ test "an SVG stays on the ban of what he carries, and shows its first frame wher
   alone = Player(draw_svg(film, shots[..1], 960))
   expect player.picture_at(-1.0, 1200, 900).ppm() == alone.picture_at(0.0, 1200, 900).ppm()
 }
+
+// The compared rows are furthest apart at 255 and 383 pixels. Below 128, they're all compared.
+test "a frame is told from that of another belonging or crowd" {
+  set_time_limit(300s)
+  width: Width = each(4, 127, 255, 383)
+  films =
+    belongings.Belonging.all.map(item => sample_film(item)) + [sample_film(:fern, :latest_to_tip)]
+  for shot in [0, 1, 302, 703, duration].map(tick => Shot { tick }) {
+    frames = films.map(film => draw_frame(film, shot, width).ppm())
+    for at, film in films {
+      for frame in frames {
+        expect is_frame_of(frame, film, shot, width) == (frame == frames[at])
+      }
+    }
+  }
+}
+
+// Another --every gives a frame's number to another moment, and the next one is the most like it.
+test "a frame is told from the one before it, unless they're the same" {
+  set_time_limit(300s)
+  film = sample_film(:fern)
+  shots = film.shots()
+  for at, shot in shots {
+    is_still = at < 38 or shot.ending is some(seconds) and seconds > 3.1
+    if is_still or shot.ending is none and at % 20 != 0 { continue }
+
+    earlier = draw_frame(film, shots[at - 1], 383).ppm()
+    expect is_frame_of(earlier, film, shot, 383) == (earlier == draw_frame(film, shot, 383).ppm())
+  }
+}
