@@ -34,6 +34,14 @@ test "a canvas doesn't agree with a PPM of another shape or length" {
   expect not Canvas(2, 3).agrees_with(concat([ppm, [255]]))
 }
 
+test "a PPM is whole only with all of its bytes" {
+  (width, height) = each((4, 3), (12, 9))
+  ppm = Canvas(width, height).ppm()
+  expect ppm.size == ppm_size(width, height)
+  for size in 0..=ppm.size { expect is_whole_ppm(ppm[..size]) == (size == ppm.size) }
+  expect not is_whole_ppm("P6\n9999999999 9999999999\n255\nABC")
+}
+
 test "each shape covers its area, however it's turned" (turn: u8) {
   (shape, area) = each((0, pi * 25.0), (1, 32.0 + pi * 4.0), (2, 24.0), (3, pi * 20.0))
   var canvas = Canvas(40, 40)

@@ -1,10 +1,13 @@
 // Writes a film's frames, to a folder or to standard output.
+import cores
 import io
 import parallel
-import ./card { Width, draw_frame }
+import ./canvas { is_whole_ppm }
+import ./card { Width, draw_frame, frame_size, is_frame_of }
 import ./film { Film, Shot }
 
 const frames_per_batch = 8
+const sector_size = 512
 
 pub type Interval = Int where it >= 1
 
@@ -22,25 +25,71 @@ pub fn thin_out(shots: [Shot], interval: Interval) -> List<Shot> {
 
 // Prints the frames one after another, which is a stream that video tools can read.
 pub fn print_frames(film: Film, shots: [Shot], width: Width) {
-  each_frame(film, shots, width, (_, ppm) => io.write_stdout(ppm))
+  each_frame(film, shots, width, Set(), (_, ppm) => io.write_stdout(ppm))
 }
 
 // Saves the frames in a folder that exists, in place of any film that's there.
 pub fn save_frames(film: Film, shots: [Shot], width: Width, folder: Path) {
-  // Runs that share the folder take turns. A disk that has no locks is still good for one run.
-  _lock: io.Lock? = io.lock("{folder}/") catch io.Error { reason: :unsupported, .. } { none }
+  _lock = take_turn(folder)
+  save_all_but(film, shots, width, folder, Set())
+}
 
-  remove_frames(folder)
-  each_frame(film, shots, width, (number, ppm) => {
+// Announces how many frames it's keeping, and then saves the rest. If the folder has a picture that
+// isn't the film's, it fails with OtherFilm and changes nothing.
+pub fn resume_frames(film: Film, shots: [Shot], width: Width, folder: Path, announce: fn(Size)) {
+  _lock = take_turn(folder)
+  kept = frames_to_keep(film, shots, width, folder)
+  announce(kept.size)
+  save_all_but(film, shots, width, folder, kept)
+}
+
+pub type OtherFilm { name: Text }
+
+OtherFilm is Shown {
+  fn text(self) -> LogLine {
+    "{@name} isn't this film's, so nothing was changed. Use the options that it was saved with, or leave out --resume to start afresh"
+  }
+}
+
+// Runs that share the folder take turns. A disk that has no locks is still good for one run.
+fn take_turn(folder: Path) -> io.Lock? {
+  io.lock("{folder}/") catch io.Error { reason: :unsupported, .. } { none }
+}
+
+// Nothing but the frames themselves says which film a folder holds, so each of them is examined.
+fn frames_to_keep(film: Film, shots: [Shot], width: Width, folder: Path) -> Set<Int> {
+  found = cores.map(io.list(folder), entry => {
+    number = try frame_number(entry.name)
+    if entry.stat.kind is not :file { return none }
+    if entry.stat.size > frame_size(width) { fail OtherFilm { name: entry.name } }
+
+    ppm = io.read("{folder}/{entry.name}")
+    if is_damaged(ppm) { return none }
+    if shots.get(number) is some(shot) and is_frame_of(ppm, film, shot, width) { return number }
+    fail OtherFilm { name: entry.name }
+  })
+
+  Set.of(found.filter_map(number => number))
+}
+
+// A power cut can cut a file off, or leave sectors of it as zeros. The card has no black ink.
+fn is_damaged(ppm: [u8]) -> Bool {
+  not is_whole_ppm(ppm) or ppm.chunks(sector_size).any(sector => sector.all(byte => byte == 0))
+}
+
+fn save_all_but(film: Film, shots: [Shot], width: Width, folder: Path, kept: Set<Int>) {
+  remove_frames(folder, kept)
+  each_frame(film, shots, width, kept, (number, ppm) => {
     io.save("{folder}/{frame_name(number)}", ppm, durable: false)
   })
 }
 
 // An old film has to be gone before a new one begins, or a save that's cut short would play on into
 // the old ending. That ending goes first, so that what's left never looks finished.
-fn remove_frames(folder: Path) {
+fn remove_frames(folder: Path, kept: Set<Int>) {
   for entry in reverse io.list(folder) {
-    if entry.stat.kind is not :folder and is_frame_name(entry.name) {
+    number = frame_number(entry.name) else continue
+    if entry.stat.kind is not :folder and not kept.has(number) {
       io.remove("{folder}/{entry.name}", durable: false)
     }
   }
@@ -50,18 +99,24 @@ fn remove_frames(folder: Path) {
 
 fn frame_name(number: Int) -> Text { "frame-{number.zero_pad(4)}.ppm" }
 
-fn is_frame_name(name: Str) -> Bool {
-  digits = name.trim_prefix("frame-").trim_suffix(".ppm")
-  digits.to_int() is some(number) and 0 <= number <= 9999 and name == frame_name(number)
+// Returns none if the name isn't a frame's.
+fn frame_number(name: Str) -> Int? {
+  number = try name.trim_prefix("frame-").trim_suffix(".ppm").to_int()
+  if 0 <= number <= 9999 and name == frame_name(number) { number } else { none }
 }
 
 // Draws several frames at once, and hands them over in order.
-fn each_frame(film: Film, shots: [Shot], width: Width, handle: fn(Int, [u8]) fails io.Error) {
-  var number = 0
-  for batch in shots.chunks(frames_per_batch) {
-    for ppm in parallel.map(batch, shot => draw_frame(film, shot, width).ppm()) {
-      handle(number, ppm)
-      number += 1
+fn each_frame(
+  film: Film,
+  shots: [Shot],
+  width: Width,
+  skipped: Set<Int>,
+  handle: fn(Int, [u8]) fails io.Error,
+) {
+  numbers = List.filled_by(shots.size, number => number).filter(number => not skipped.has(number))
+  for batch in numbers.chunks(frames_per_batch) {
+    for at, ppm in parallel.map(batch, number => draw_frame(film, shots[number], width).ppm()) {
+      handle(batch[at], ppm)
     }
   }
 }

@@ -1,3 +1,4 @@
+import file_details
 import sim
 import system { FakeDisk }
 import tasks
@@ -13,13 +14,13 @@ test "thinning out keeps evenly spaced frames, and always the last" {
   expect thin_out([], 3).is_empty()
 }
 
-test is_frame_name {
-  "frame-0003.ppm"     => true
-  "frame-0000.ppm"     => true
-  "frame-3.ppm"        => false
-  "frame-0003.ppm.bak" => false
-  "0003"               => false
-  "holiday.ppm"        => false
+test frame_number {
+  "frame-0003.ppm"     => 3
+  "frame-0000.ppm"     => 0
+  "frame-3.ppm"        => none
+  "frame-0003.ppm.bak" => none
+  "0003"               => none
+  "holiday.ppm"        => none
 }
 
 // Saves this many of a film's frames in out/, as small as they come.
@@ -130,4 +131,162 @@ test "saves that overlap in one folder leave one of their films, whole" {
   expect jobs.any(((count, width)) => {
     saved_frames() == shots.last_items(count).map(shot => draw_frame(film, shot, width).ppm())
   })
+}
+
+fn drawn(film: Film, shots: [Shot], width: Width) -> List<List<u8>> {
+  shots.map(shot => draw_frame(film, shot, width).ppm())
+}
+
+// Resumes a save in out/, and returns how many frames were kept.
+fn resume(film: Film, shots: [Shot], width: Width) -> Int {
+  var kept = -1
+  resume_frames(film, shots, width, "out", count => { kept = count })
+  kept
+}
+
+test "resuming writes just the missing frames, wherever they fall" {
+  set_time_limit(120s)
+  film = sample_film(:fern)
+  shots = thin_out(film.shots(), 250)
+  whole = drawn(film, shots, 4)
+  for present in 0..16 {
+    with Fs, Disk, FileInfo, FileControl = FakeDisk.new() {
+      io.make_folders("out")
+      for number in 0..4 {
+        if (present >> number) & 1 == 1 { io.save("out/{frame_name(number)}", whole[number]) }
+      }
+
+      io.save("out/notes.txt", "keep")
+      io.save("out/frame-00001.ppm", "mine")
+      untouched = io.list("out")
+      expect resume(film, shots, 4) == untouched.size - 2
+      expect io.list_names("out").size == 6
+      for number in 0..4 { expect io.read("out/{frame_name(number)}") == whole[number] }
+      for entry in untouched { expect io.stat("out/{entry.name}") == entry.stat }
+    }
+  }
+}
+
+test "a damaged frame counts as missing, and one past the film's end is removed" {
+  set_time_limit(120s)
+  film = sample_film(:fern)
+  shots = film.shots().last_items(2)
+  whole = drawn(film, shots, 24)
+  frame = whole[0]
+  damaged = [0, 1, 12, 13, 512, frame.size - 1].map(size => copy frame[..size])
+    + [0, 1, 2].map(lost => List.filled_by(frame.size, at => {
+      if at / 512 == lost { u8(0) } else { frame[at] }
+    }))
+
+  for contents in damaged {
+    Fs.files["out/frame-0000.ppm"] = contents
+    Fs.files["out/frame-0001.ppm"] = whole[1]
+    Fs.files["out/frame-0002.ppm"] = contents
+    expect resume(film, shots, 24) == 1
+    expect saved_frames() == whole
+  }
+}
+
+test "resuming replaces a link that has a frame's name, and spares what it leads to" {
+  film = sample_film(:fern)
+  shots = film.shots().last_items(1)
+  Fs.files["out/notes.txt"] = copy "keep".bytes
+  file_details.make_symlink("notes.txt", "out/frame-0000.ppm")
+  expect resume(film, shots, 4) == 0
+  expect saved_frames() == drawn(film, shots, 4)
+  expect Fs.files["out/notes.txt"] == "keep".bytes
+}
+
+test "resuming another film's save is refused, and changes nothing" {
+  set_time_limit(120s)
+  film = sample_film(:fern)
+  shots = thin_out(film.shots(), 300)
+  other = match each(0..7) {
+    0 => drawn(sample_film(:teapot), shots, 96)
+    1 => drawn(sample_film(:fern, :latest_to_tip), shots, 96)
+    2 => drawn(film, shots, 95)
+    3 => drawn(film, shots, 97)
+    4 => drawn(film, thin_out(film.shots(), 290), 96)  // It begins and ends the same.
+    5 => drawn(film, shots + [shots[3]], 96)
+    else => drawn(film, shots[..2], 96) + drawn(sample_film(:teapot), shots[2..3], 96)
+  }
+
+  for number, frame in other { Fs.files["out/{frame_name(number)}"] = frame }
+  Fs.files["out/frame-0001.ppm"] = []
+  before = copy Fs.files
+  expect resume(film, shots, 96) fails OtherFilm { .. }
+  expect Fs.files == before
+}
+
+test "however often the power fails, resuming ends with the frames of an unbroken save" {
+  set_time_limit(300s)
+  film = sample_film(:fern)
+  shots = thin_out(film.shots(), 400)
+  whole = drawn(film, shots, 24)  // A frame has three sectors, so it can be torn.
+  var changes = 0, is_finished = false
+  while not is_finished {
+    for luck in 0..4 {
+      with Fs, Disk, FileInfo, FileControl = FakeDisk.new() {
+        io.make_folders("out")
+        io.save("out/notes.txt", "keep")
+        Disk.power_loss_after = changes
+        is_finished = true
+        save_frames(film, shots, 24, "out") catch _ { is_finished = false }
+        Disk.restart(luck + 4 * changes)
+
+        Disk.power_loss_after = 4 * luck + changes % 4
+        _ = resume(film, shots, 24) catch io.Error { .. } { 0 }
+        Disk.restart(luck + 7 * changes)
+
+        intact = saved_frames().count(frame => whole.has(frame))
+        expect resume(film, shots, 24) == intact
+        expect saved_frames() == whole
+        expect Fs.files["out/notes.txt"] == "keep".bytes
+      }
+    }
+
+    changes += 1
+  }
+}
+
+test "a save that keeps filling the disk gets further each time that it's resumed" {
+  film = sample_film(:fern)
+  shots = film.shots().last_items(3)
+  io.make_folders("out")
+  for count in 1..=2 {
+    Fs.free_bytes = frame_size(24) * 3 / 2
+    expect resume(film, shots, 24) fails io.Error { reason: :full, .. }
+    expect saved_frames().size == count
+  }
+
+  Fs.free_bytes = frame_size(24)
+  expect resume(film, shots, 24) == 2
+  expect saved_frames() == drawn(film, shots, 24)
+}
+
+test "runs that resume at the same time write each frame once" {
+  set_time_limit(120s)
+  film = sample_film(:fern)
+  shots = film.shots().last_items(3)
+  save_stills(film, 3)
+  io.remove("out/frame-0001.ppm")
+  kept = simulate(only: [], () => tasks.map([1, 2, 3], _ => resume(film, shots, 4)))
+  expect kept.sorted() == [2, 3, 3]
+  expect saved_frames() == drawn(film, shots, 4)
+}
+
+test "a resume that overlaps another film's save leaves that film, whole" {
+  set_time_limit(120s)
+  film = sample_film(:fern)
+  shots = film.shots().last_items(3)
+  save_stills(film, 1)
+  simulate(only: [], () => {
+    _ = tasks.map([true, false], is_resuming => if is_resuming {
+      _ = resume(film, shots, 4) catch OtherFilm { .. } { 0 }
+    } else {
+      save_frames(film, shots[..2], 8, "out")
+    })
+  })
+
+  expect saved_frames() == drawn(film, shots[..2], 8)
 }
