@@ -15,7 +15,8 @@ type Format = ppm | svg
 // wobbled. NAME is a file for an SVG that plays in a browser, or a folder for frames as PPM files.
 // If it is -, they're printed.
 //
-// Warning: saving frames removes any frame-NNNN.ppm that's in the folder, without asking.
+// Warning: saving frames removes any frame-NNNN.ppm that's in the folder, without asking. With
+// --resume, the film's whole frames stay, and a folder that has another film's is refused.
 data Options {
   name: cli.FileOrDash,
   format: Format?,               // svg if NAME ends in .svg, and otherwise ppm
@@ -23,6 +24,7 @@ data Options {
   belonging: Belonging = :fern,  // what he carries
   width: Width = 960,            // of the picture, in pixels
   interval: Interval = 1,        // keep one ppm frame in N, ending with the last
+  resume: Bool,                  // keep the folder's frames, and write only the missing ones
 }
 
 Options is cli.Cli {
@@ -37,6 +39,10 @@ fn format_for(name: Str) -> Format {
 
 fn read_options() -> Options {
   options = cli.read<Options>("passenger")
+  if options.resume and (options.chosen_format() is :svg or options.name.file() is none) {
+    fail cli.invalid("passenger", "--resume needs a folder of frames, and not an SVG or -")
+  }
+
   if options.chosen_format() is :svg and options.interval != 1 {
     fail cli.invalid("passenger", "--every has to be 1 for an SVG, which has the whole film")
   }
@@ -56,6 +62,10 @@ fn make_card(options: Options) {
     ends_by_banning(film, shots, options.belonging)
   }
 
+  claim before frames.resume_frames(film, shots, _, _, _) {
+    ends_by_banning(film, shots, options.belonging)
+  }
+
   claim before frames.print_frames(film, shots, _) {
     ends_by_banning(film, shots, options.belonging)
   }
@@ -66,6 +76,7 @@ fn make_card(options: Options) {
 
   // Saving an SVG never removes or writes a frame.
   claim if options.chosen_format() is :svg { frames.save_frames never called }
+  claim if options.chosen_format() is :svg { frames.resume_frames never called }
 
   // The name comes first, so that nobody waits for the search to hear of a mistake in it.
   format = options.chosen_format()
@@ -88,14 +99,18 @@ fn make_card(options: Options) {
     return tell("Wrote a film of {seconds.to_fixed(2)} seconds.")
   }
 
-  if options.name.path() is some(path) {
-    frames.save_frames(film, shots, options.width, path)
-  } else {
-    frames.print_frames(film, shots, options.width)
+  var written: Int = shots.size
+  match options.name.path() {
+    none => frames.print_frames(film, shots, options.width)
+    some(path) if options.resume => frames.resume_frames(film, shots, options.width, path, kept => {
+      tell("Kept {kept}/{shots.size} frames.")
+      written -= kept
+    })
+    some(path) => frames.save_frames(film, shots, options.width, path)
   }
 
   pace = if options.interval == 1 { ", to be played at {frames_per_second} a second" } else { "" }
-  tell("Wrote {shots.size.with_noun("frame", "frames")}{pace}.")
+  tell("Wrote {written.with_noun("frame", "frames")}{pace}.")
 }
 
 fn outcome(end: Crossing) -> Text {

@@ -39,6 +39,8 @@ test format_for {
   "-"               => :ppm
 }
 
+const needs_folder = "--resume needs a folder of frames, and not an SVG or - (see --help)"
+
 test "a wrong command line or a folder's name is refused before the search" with scenarios {
   (command, exit_code, message) = each(
     (
@@ -47,6 +49,9 @@ test "a wrong command line or a folder's name is refused before the search" with
       "--every has to be 1 for an SVG, which has the whole film (see --help)",
     ),
     ("- --format gif", 2, "--format has to be one of ppm, svg (see --help)"),
+    ("card.svg --seed 8 --resume", 2, needs_folder),
+    ("- --seed 8 --resume", 2, needs_folder),
+    ("out --format svg --every 2 --resume", 2, needs_folder),
     ("old.svg", 1, "\"old.svg\": it's a folder"),
     ("new/ --format svg", 1, "\"new/\": it's a folder"),
   )
