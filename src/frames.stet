@@ -37,6 +37,10 @@ pub fn save_frames(film: Film, shots: [Shot], width: Width, folder: Path) {
 // Announces how many frames it's keeping, and then saves the rest. If the folder has a picture that
 // isn't the film's, it fails with OtherFilm and changes nothing.
 pub fn resume_frames(film: Film, shots: [Shot], width: Width, folder: Path, announce: fn(Size)) {
+  // Nothing is saved or removed until every frame has been examined, and then it spares those.
+  claim before save_all_but(_, _, _, _, spared) { frames_to_keep returned spared }
+  claim never uses files except [take_turn, frames_to_keep, save_all_but, announce]
+
   _lock = take_turn(folder)
   kept = frames_to_keep(film, shots, width, folder)
   announce(kept.size)
@@ -58,6 +62,8 @@ fn take_turn(folder: Path) -> io.Lock? {
 
 // Nothing but the frames themselves says which film a folder holds, so each of them is examined.
 fn frames_to_keep(film: Film, shots: [Shot], width: Width, folder: Path) -> Set<Int> {
+  claim never uses files except [files.read]
+
   found = cores.map(io.list(folder), entry => {
     number = try frame_number(entry.name)
     if entry.stat.kind is not :file { return none }
@@ -78,10 +84,13 @@ fn is_damaged(ppm: [u8]) -> Bool {
 }
 
 fn save_all_but(film: Film, shots: [Shot], width: Width, folder: Path, kept: Set<Int>) {
+  // A frame that's kept is neither written again nor removed.
+  claim before save_frame(_, number, _) { not kept.has(number) }
+  claim before remove_frame(_, number) { not kept.has(number) }
+  claim never uses files except [save_frame, remove_frame, io.list, io.sync]
+
   remove_frames(folder, kept)
-  each_frame(film, shots, width, kept, (number, ppm) => {
-    io.save("{folder}/{frame_name(number)}", ppm, durable: false)
-  })
+  each_frame(film, shots, width, kept, (number, ppm) => save_frame(folder, number, ppm))
 }
 
 // An old film has to be gone before a new one begins, or a save that's cut short would play on into
@@ -89,12 +98,18 @@ fn save_all_but(film: Film, shots: [Shot], width: Width, folder: Path, kept: Set
 fn remove_frames(folder: Path, kept: Set<Int>) {
   for entry in reverse io.list(folder) {
     number = frame_number(entry.name) else continue
-    if entry.stat.kind is not :folder and not kept.has(number) {
-      io.remove("{folder}/{entry.name}", durable: false)
-    }
+    if entry.stat.kind is not :folder and not kept.has(number) { remove_frame(folder, number) }
   }
 
   io.sync(folder)
+}
+
+fn save_frame(folder: Path, number: Int, ppm: [u8]) {
+  io.save("{folder}/{frame_name(number)}", ppm, durable: false)
+}
+
+fn remove_frame(folder: Path, number: Int) {
+  io.remove("{folder}/{frame_name(number)}", durable: false)
 }
 
 fn frame_name(number: Int) -> Text { "frame-{number.zero_pad(4)}.ppm" }

@@ -78,6 +78,9 @@ fn make_card(options: Options) {
   claim if options.chosen_format() is :svg { frames.save_frames never called }
   claim if options.chosen_format() is :svg { frames.resume_frames never called }
 
+  // With --resume, a save never starts afresh.
+  claim if options.resume { frames.save_frames never called }
+
   // The name comes first, so that nobody waits for the search to hear of a mistake in it.
   format = options.chosen_format()
   if options.name.file() is some(file) {
