@@ -36,7 +36,10 @@ type Step = Int where it >= 1
 
 pub const every_row = Rows { step: 1, including: 0 }
 
-fn Rows.has(self, row: Size) -> Bool { @step == 1 or row % @step == @including % @step }
+// The first of them that's at or below this row.
+fn Rows.first_from(self, row: Size) -> Int {
+  if @step == 1 { row } else { row + (@including - row).floor_mod(@step) }
+}
 
 pub type Canvas {
   pub readonly width: Size,
@@ -89,9 +92,9 @@ pub fn Canvas.agrees_with(self, ppm: [u8]) -> Bool {
   pixels = ppm.strip_prefix(ppm_header(@width, @height)) else return false
   if pixels.size != @pixels.size { return false }
 
-  for row in 0..@height {
+  for row in @rows.first_from(0)..@height by @rows.step {
     (start, end) = (row * @width * 3, (row + 1) * @width * 3)
-    if @rows.has(row) and pixels[start..end] != @pixels[start..end] { return false }
+    if pixels[start..end] != @pixels[start..end] { return false }
   }
 
   true
@@ -188,9 +191,7 @@ inline fn Canvas.paint(edit self, extent: Plate, color: Color, distance: fn(Poin
   right = min(reach.high.x, window.high.x).ceil().to_int_clamped(0, @width)
   top = max(reach.low.y, window.low.y).floor().to_int_clamped(0, @height)
   bottom = min(reach.high.y, window.high.y).ceil().to_int_clamped(0, @height)
-  for row in top..bottom {
-    if not @rows.has(row) { continue }
-
+  for row in @rows.first_from(top)..bottom by @rows.step {
     for column in left..right {
       center = xy(F64(column) + 0.5, F64(row) + 0.5)
       var depth = -distance(center.minus(placement.origin).along(inverse)) * scale
