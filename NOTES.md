@@ -5,6 +5,9 @@
   `--every` or `--belonging` is forgotten? Keeping them would break rule 8, and replacing them would
   throw away the work that `--resume` is meant to save, so it refuses. The price is that a save which
   was stopped before it had removed an older film has to be run again without `--resume`.
+- How long is a "long save", whose last tenth has to take under half the time? It's taken to mean
+  minutes, as at `--width 3840`. `--resume` repeats the search, so a save with no options, which is
+  half search, takes 18 of its 32 seconds. Skipping that would need a file of our own in the folder.
 
 ## Rules that must always hold
 1. The blame is earned. With him the bridge swings wildly, without him it stays calm and everyone

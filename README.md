@@ -9,6 +9,7 @@ frame prohibits his fern.
     chromium card.svg                                 # watch it, in this or another browser
     tmp/main card.svg --seed 8 --belonging teapot     # another crowd, and another ban
     tmp/main frames                                   # frames/frame-0000.ppm and on
+    tmp/main frames --resume                          # finish that save, if it was stopped
     tmp/main stills --seed 8 --every 100              # ten stills, ending with the ban
     tmp/main - --width 480 > film.ppm
 
@@ -30,8 +31,25 @@ A film is about 900 frames, to be played at 20 a second. At the usual 960 by 720
 and about 20 seconds' work on four cores. Printed frames come one after another, so they can be piped
 straight into a video encoder.
 
-**Warning:** saving frames removes any `frame-NNNN.ppm` that's in the folder, without asking, even if
-another program wrote it.
+**Warning:** without `--resume`, saving frames removes any `frame-NNNN.ppm` that's in the folder,
+without asking, even if another program wrote it.
+
+## Carrying on
+If a save is stopped by Ctrl-C, a full disk or a power cut, run it again with `--resume`.
+
+    tmp/main big --seed 8 --width 3840                # stopped near the end
+    tmp/main big --seed 8 --width 3840 --resume       # Kept 810/901 frames.
+
+The film's whole frames are kept, and only the others are written. A `frame-NNNN.ppm` that's empty,
+cut off, partly zeros or a link counts as missing, and is removed. Give the same options as before.
+If the folder has another film's frames, it exits 1 and changes nothing.
+
+On four cores, that whole save took 258 seconds, and its last tenth took **50**. The search is made
+again and every kept frame is read, so a short save or a slow disk gains less. With no options, where
+the search takes 15 seconds, the times were 32 and 18.
+
+A frame is recognized by drawing at least 48 evenly spaced rows of it again, or all of them below
+width 128. A picture that differs only between those rows, as after a small retouching, is kept.
 
 ## How the blame is earned
 The deck is a damped spring that's pushed sideways by feet. Each walker has their own weight and
@@ -80,6 +98,10 @@ all, or what its pixels are.
 **Saving an SVG** never runs the code that saves or removes frames, and the film is only written by
 the library's all-or-nothing save.
 
+**Resuming** never starts afresh. No frame is written or removed until the folder has been examined
+and accepted, and then none with the number of one that it chose to keep. That it chooses the right
+ones is only tested.
+
 The compiler also checks that no clock, file or fresh randomness reaches the search or the drawing.
 
 ## What's only tested
@@ -97,6 +119,11 @@ The compiler also checks that no clock, file or fresh randomness reaches the sea
 - That a seed repeats its film, and that the frames are saved in order as well-formed PPM.
 - That a save removes only `frame-NNNN.ppm` files, and never mixes two films, even if it's cut short
   or another run shares the folder.
+- That a resumed save ends with the frames of an unbroken one, byte for byte, and leaves other files
+  alone: with frames missing or damaged, after repeated power cuts, on a disk that keeps filling, and
+  while other runs share the folder. `slow/resuming.sh` kills real saves, and times the last tenth.
+- That `--resume` refuses the frames of another crowd, belonging, width or `--every`, and that the
+  rows it compares tell such frames apart, on samples up to width 383.
 - That the SVG is the same film, by playing it back: every person, shoe and ring and the deck, within
   1.2 pixels at width 960, in every 13th frame of one film and in 13 frames of seven. On one crowd,
   its words, its ending for each belonging, and its first frame where nothing can animate.
