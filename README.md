@@ -62,45 +62,51 @@ program tries a seed's crowds, each brought near the tipping point, until one is
 calm without one suspect, and still wild without each of the other 299. The fern weighs nothing.
 
 ## What's proved
-**The blame.** Whoever is blamed passes that test, and is in step by the time that a dozen people
-are. The test is checked on every run, by making all 301 crossings. What's proved is that nobody is
-blamed without it, and that it's about the ticks that were walked: a calm crossing is within 10 mm
-with nobody in step at every tick, and a wild one has a tick with 100 mm and a tick with 200 in step.
+A crossing is simulated in **ticks** of 1/25 of a second. The formulas for the forces, the sway and
+who counts as in step are only tested, and the rules below take them as given.
 
-**The physics.** These stop short of the formulas for the forces, the sway and keeping time.
-- The two recorded crossings begin with the same people apart from him, all on the bank and none yet
-  counted as in step. They go tick by tick as the ones that were judged, and are wild above and calm
-  below.
+**The blame.** Nobody is blamed unless the crossing is wild with him, calm without him, and still
+wild without each of the others. That's checked on every run, by making all 301 crossings, and it's
+proved that the check can't be skipped. He is also in step by the time that a dozen people are.
+- A calm crossing is within 10 mm with nobody in step at every tick, and everyone arrives.
+- A wild one has a tick with 100 mm of sway, and a tick with 200 people in step.
+
+**The physics.**
+- The two crossings that are recorded for the film are the ones that were judged, tick for tick: wild
+  above and calm below. They begin with the same people apart from him, all on the bank and none in
+  step.
 - At each tick, the deck changes only by its own motion and the sum of the footsteps, and each walker
-  only by their own state and the deck's. Feet on a bank push nothing. A crossing starts at rest, and
-  a deck at rest that isn't pushed stays so.
-- Someone who feels no more than 8 mm of sway keeps their own cadence. In either panel, nobody falls
-  into step except just after feeling more than that, and there's none to feel on a bank or a deck at
-  rest.
+  only by their own state and the deck's. Feet on a bank push nothing. The deck starts at rest, and
+  stays so until it's pushed.
+- Someone who feels no more than 8 mm of sway keeps their own cadence, and doesn't fall into step.
+  There's no sway to feel on a bank or on a deck at rest.
 
-**The story.** It never goes back to an earlier part. The caption about his rhythm waits until
-someone is in step, who needn't be him, and the one about the bridge's movement waits until it's
-wild. The lower caption says that everyone has arrived just when they have. The shots never run
-backward. Whatever `--every` is, the last one that's sent to be drawn is the end of the ban, in a
-film that bans the `--belonging` that was asked for, in either format. The two views are given the
-same place to look at until the slow motion ends.
+**The story.**
+- The caption about his rhythm waits until someone is in step, who needn't be him. The one about the
+  bridge's movement waits until it's wild. The lower caption says that everyone has arrived just when
+  they have.
+- The story's five parts come in order. That each has the right caption is only tested.
+- The full list of frames never goes back in time. Whatever `--every` is, the list ends with the ban
+  of the `--belonging` that was asked for, in either format. That `--every` picks the right frames
+  before that one, and that they're all written, in order, is only tested.
+- Both views are aimed at the same place until the slow motion ends.
 
-**The drawing,** as far as what each part is given to draw. No proof says that a part is drawn at
-all, or what its pixels are.
-- A panel's view, close-up and readings are given its own crossing at that tick, and the planks,
-  railings and people of a scene are given the same deck.
-- In a scene's crowd, he is given the banned thing and nobody else is. A figure's shoes are marked as
-  in step just when it is, and an SVG's legs are given orange shoes just then.
-- The sign is given the banned thing, and "STILL PERMITTED" never is.
-- An SVG is given the same things. But it reuses its pictures of the bridge and of each person, and
-  that it plays back what was drawn is only tested.
+**The drawing.** The proofs cover what each part of the picture is told to draw. That it's drawn at
+all, and how it looks, is only tested.
+- Each panel's view, close-up and readings use that panel's crossing at the frame's tick. Its planks,
+  railings and people all use the same deck.
+- In the crowd, he has the banned thing and nobody else does. He's then drawn again on top, so that
+  nobody hides him, and what he holds there is only tested.
+- Shoes are marked as in step just when their wearer is.
+- The sign has the banned thing, and "STILL PERMITTED" never does.
+- The same goes for an SVG. That it plays back what was drawn is only tested.
 
-**Saving an SVG** never runs the code that saves or removes frames, and the film is only written by
-the library's all-or-nothing save.
+**Saving an SVG** never runs the code that saves or removes frames. It uses the library's
+all-or-nothing save, but that the file always holds a whole film is only tested.
 
-**Resuming** never starts afresh. No frame is written or removed until the folder has been examined
-and accepted, and then none with the number of one that it chose to keep. That it chooses the right
-ones is only tested.
+**Resuming** examines the folder before it writes or removes any frame, and then spares the frames
+that it chose to keep. Which frames it keeps, and which folders it refuses, is only tested. So no
+proof says that your finished frames, or another film's, are safe from being replaced.
 
 The compiler also checks that no clock, file or fresh randomness reaches the search or the drawing.
 
