@@ -61,3 +61,65 @@ only half the frames are written; the first frame is put between all the others;
 comes before the swinging; the copy of him that's drawn over the crowd holds the wrong thing; and an
 SVG's file is first replaced by a scrap. The real program has none of them. README.md now says where
 those proofs stop.
+
+## 2027-01-07, at 81cf72c
+This looked where the review above didn't. The code hasn't changed since, so its two bugs stand.
+
+### Bugs
+**1. If a folder is replaced during a save, it ends with frames of two films, and nothing says so.**
+
+    tmp/main f --seed 8 &
+    sleep 5; mv f old; tmp/main f --seed 48 --belonging teapot; wait
+
+The pause has to end while the first run is writing frames. Both runs exited 0, with "Wrote 901
+frames" and "Wrote 894 frames". `f` had 901 frames: the teapot's film, and then frames 894 to 900 of
+the fern's, so it ends by banning the wrong thing. `old` had 176, and no folder had the first film
+whole. With `--every 100` on the second run, `f` was mixed in three tries of three, and in two of
+three with `rm -rf f` in place of `mv`.
+
+Through a link, one run is enough, and it destroys a finished film:
+
+    tmp/main take2 --seed 48 --belonging teapot
+    mkdir take1; ln -s take1 current
+    tmp/main current --seed 8 &
+    sleep 5; ln -sfn take2 current; wait
+
+It exited 0 with "Wrote 901 frames". `take1` had only 184. `take2` had the first 184 of its own, and
+then 717 of seed 8's.
+
+NOTES.md's rule 8 is "A folder never holds frames of two films", and the exit code is 1 if the film
+can't be written. So the first run should finish in the folder where it began, or exit 1 and leave
+the other alone.
+
+**2. A folder can't be named with `/.` at the end.** Nothing is lost.
+
+    mkdir g; tmp/main g/. --seed 8 --every 100
+
+That's the folder `g`, so it should get ten frames, as it does by `g/`, `g/./` or `.` from inside.
+After the whole search, it exited 1 with `"(an invalid path, such as one with a name that's empty, .
+or .., or contains a slash)": the path or the operation is invalid`. So did `./.`, `"$PWD/."`, and
+`g/.` with `--resume`.
+
+### For the owner to decide
+- **The orange shoes usually start on someone else, and can start far from him.** NOTES.md allows it,
+  but SPEC.md says that "his neighbors catch his rhythm". Others were in step before him in 21 of 28
+  films that weren't picked for it. With `--seed 78294`, the caption says "NEARBY PASSENGERS MAY ADOPT
+  HIS RHYTHM." from frame 288. At frame 301, 11 people are in step, and neither he nor anyone in his
+  close-up has orange shoes. His own turn orange at frame 302.
+- **An SVG can't be sent to the shell's `>(…)`.** `tmp/main >(gzip > card.svgz) --format svg` exits 1
+  with `"/dev/fd": access is denied`, and so do `/dev/fd/1` and `/dev/fd/3`. No page promises these,
+  and `-`, `/dev/stdout` and a named pipe all work.
+
+### Also tried, with no bug found
+- 75 more films through a scratch caller, 47 of them from a search for a culprit near the front. He
+  never left the bridge or fell out of step, and both rings stayed in view.
+- The SVG in Chromium against every 47th frame, for six other seeds, one with each belonging. Also in
+  wide and tall boxes on a page, as an `img` and an `object`.
+- Width 3840 took 225 s afresh and 41 s for its last tenth. At width 7680, 31 frames were saved and
+  resumed in 1.3 GB of memory.
+- `--resume` refused each of 87 lone frames of another seed, belonging or `--every`, at widths 384,
+  961 and 1920. Printed frames equal saved ones at widths 5, 127, 128, 960 and 961.
+- Options before the name, repeated options, names that aren't UTF-8 or are 255 bytes long, and a
+  folder with pipes, broken links and names that are nearly a frame's.
+- A limit on file size, which left the old SVG as it was and a folder that could be resumed. A limit
+  of 16 open files. SIGINT and SIGHUP during the search and while an SVG is being made.
