@@ -54,6 +54,8 @@ test "a wrong command line or a folder's name is refused before the search" with
     ("out --format svg --every 2 --resume", 2, needs_folder),
     ("old.svg", 1, "\"old.svg\": it's a folder"),
     ("new/ --format svg", 1, "\"new/\": it's a folder"),
+    ("new/. --format svg", 1, "\"new/.\": it's a folder"),
+    ("old.svg/. --format svg", 1, "\"old.svg/.\": it's a folder"),
   )
   scenarios.run(main, autostart: false, files: [("old.svg/notes.txt", "keep")], () => {
     expect run_command(command)
