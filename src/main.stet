@@ -81,6 +81,18 @@ fn make_card(options: Options) {
   // With --resume, a save never starts afresh.
   claim if options.resume { frames.save_frames never called }
 
+  // Frames are only reached through one open folder, so it doesn't matter what its name comes to
+  // mean. It's opened before the search.
+  claim io.Folder.open_or_create.calls.size <= 1
+  claim before io.Folder.open_or_create(_) { not inquiry.investigate called }
+  claim never uses files except [
+    io.Folder.open_or_create, io.Folder.lock, io.Folder.list, io.Folder.read, io.Folder.remove,
+    io.Folder.sync, io.Folder.save, movie.make_way, movie.write_svg,
+  ]
+
+  claim if options.chosen_format() is :ppm { movie.make_way never called }
+  claim if options.chosen_format() is :ppm { movie.write_svg never called }
+
   // The name comes first, so that nobody waits for the search to hear of a mistake in it.
   format = options.chosen_format()
   if options.name.file() is some(file) {
