@@ -28,15 +28,21 @@ pub fn print_frames(film: Film, shots: [Shot], width: Width) {
   each_frame(film, shots, width, Set(), (_, ppm) => io.write_stdout(ppm))
 }
 
-// Saves the frames in a folder that exists, in place of any film that's there.
-pub fn save_frames(film: Film, shots: [Shot], width: Width, folder: Path) {
+// Saves the frames in a folder, in place of any film that's there.
+pub fn save_frames(film: Film, shots: [Shot], width: Width, folder: io.Folder) {
   _lock = take_turn(folder)
   save_all_but(film, shots, width, folder, Set())
 }
 
 // Announces how many frames it's keeping, and then saves the rest. If the folder has a picture that
 // isn't the film's, it fails with OtherFilm and changes nothing.
-pub fn resume_frames(film: Film, shots: [Shot], width: Width, folder: Path, announce: fn(Size)) {
+pub fn resume_frames(
+  film: Film,
+  shots: [Shot],
+  width: Width,
+  folder: io.Folder,
+  announce: fn(Size),
+) {
   // Nothing is saved or removed until every frame has been examined, and then it spares those.
   claim before save_all_but(_, _, _, _, spared) { frames_to_keep returned spared }
   claim never uses files except [take_turn, frames_to_keep, save_all_but, announce]
@@ -56,20 +62,20 @@ OtherFilm is Shown {
 }
 
 // Runs that share the folder take turns. A disk that has no locks is still good for one run.
-fn take_turn(folder: Path) -> io.Lock? {
-  io.lock("{folder}/") catch io.Error { reason: :unsupported, .. } { none }
+fn take_turn(folder: io.Folder) -> io.Lock? {
+  folder.lock() catch io.Error { reason: :unsupported, .. } { none }
 }
 
 // Nothing but the frames themselves says which film a folder holds, so each of them is examined.
-fn frames_to_keep(film: Film, shots: [Shot], width: Width, folder: Path) -> Set<Int> {
+fn frames_to_keep(film: Film, shots: [Shot], width: Width, folder: io.Folder) -> Set<Int> {
   claim never uses files except [files.read]
 
-  found = cores.map(io.list(folder), entry => {
+  found = cores.map(folder.list(), entry => {
     number = try frame_number(entry.name)
     if entry.stat.kind is not :file { return none }
     if entry.stat.size > frame_size(width) { fail OtherFilm { name: entry.name } }
 
-    ppm = io.read("{folder}/{entry.name}")
+    ppm = folder.read(entry.name)
     if is_damaged(ppm) { return none }
     if shots.get(number) is some(shot) and is_frame_of(ppm, film, shot, width) { return number }
     fail OtherFilm { name: entry.name }
@@ -83,11 +89,11 @@ fn is_damaged(ppm: [u8]) -> Bool {
   not is_whole_ppm(ppm) or ppm.chunks(sector_size).any(sector => sector.all(byte => byte == 0))
 }
 
-fn save_all_but(film: Film, shots: [Shot], width: Width, folder: Path, kept: Set<Int>) {
+fn save_all_but(film: Film, shots: [Shot], width: Width, folder: io.Folder, kept: Set<Int>) {
   // A frame that's kept is neither written again nor removed.
   claim before save_frame(_, number, _) { not kept.has(number) }
   claim before remove_frame(_, number) { not kept.has(number) }
-  claim never uses files except [save_frame, remove_frame, io.list, io.sync]
+  claim never uses files except [save_frame, remove_frame, io.Folder.list, io.Folder.sync]
 
   remove_frames(folder, kept)
   each_frame(film, shots, width, kept, (number, ppm) => save_frame(folder, number, ppm))
@@ -95,21 +101,21 @@ fn save_all_but(film: Film, shots: [Shot], width: Width, folder: Path, kept: Set
 
 // An old film has to be gone before a new one begins, or a save that's cut short would play on into
 // the old ending. That ending goes first, so that what's left never looks finished.
-fn remove_frames(folder: Path, kept: Set<Int>) {
-  for entry in reverse io.list(folder) {
+fn remove_frames(folder: io.Folder, kept: Set<Int>) {
+  for entry in reverse folder.list() {
     number = frame_number(entry.name) else continue
     if entry.stat.kind is not :folder and not kept.has(number) { remove_frame(folder, number) }
   }
 
-  io.sync(folder)
+  folder.sync()
 }
 
-fn save_frame(folder: Path, number: Int, ppm: [u8]) {
-  io.save("{folder}/{frame_name(number)}", ppm, durable: false)
+fn save_frame(folder: io.Folder, number: Int, ppm: [u8]) {
+  folder.save(frame_name(number), ppm, durable: false)
 }
 
-fn remove_frame(folder: Path, number: Int) {
-  io.remove("{folder}/{frame_name(number)}", durable: false)
+fn remove_frame(folder: io.Folder, number: Int) {
+  folder.remove(frame_name(number), durable: false)
 }
 
 fn frame_name(number: Int) -> Text { "frame-{number.zero_pad(4)}.ppm" }

@@ -23,10 +23,11 @@ test frame_number {
   "holiday.ppm"        => none
 }
 
+fn open_out() -> io.Folder { io.Folder.open_or_create("out") }
+
 // Saves this many of a film's frames in out/, as small as they come.
 fn save_stills(film: Film, count: Size) {
-  io.make_folders("out")
-  save_frames(film, film.shots().last_items(count), 4, "out")
+  save_frames(film, film.shots().last_items(count), 4, open_out())
 }
 
 test "a picture that's named after a date isn't taken for a frame" {
@@ -124,7 +125,7 @@ test "saves that overlap in one folder leave one of their films, whole" {
   simulate(only: [], () => {
     _ = tasks.map(
       jobs,
-      ((count, width)) => save_frames(film, shots.last_items(count), width, "out"),
+      ((count, width)) => save_frames(film, shots.last_items(count), width, open_out()),
     )
   })
 
@@ -140,7 +141,7 @@ fn drawn(film: Film, shots: [Shot], width: Width) -> List<List<u8>> {
 // Resumes a save in out/, and returns how many frames were kept.
 fn resume(film: Film, shots: [Shot], width: Width) -> Int {
   var kept = -1
-  resume_frames(film, shots, width, "out", count => { kept = count })
+  resume_frames(film, shots, width, open_out(), count => { kept = count })
   kept
 }
 
@@ -231,7 +232,7 @@ test "however often the power fails, resuming ends with the frames of an unbroke
         io.save("out/notes.txt", "keep")
         Disk.power_loss_after = changes
         is_finished = true
-        save_frames(film, shots, 24, "out") catch _ { is_finished = false }
+        save_frames(film, shots, 24, open_out()) catch _ { is_finished = false }
         Disk.restart(luck + 4 * changes)
 
         Disk.power_loss_after = 4 * luck + changes % 4
@@ -284,7 +285,7 @@ test "a resume that overlaps another film's save leaves that film, whole" {
     _ = tasks.map([true, false], is_resuming => if is_resuming {
       _ = resume(film, shots, 4) catch OtherFilm { .. } { 0 }
     } else {
-      save_frames(film, shots[..2], 8, "out")
+      save_frames(film, shots[..2], 8, open_out())
     })
   })
 

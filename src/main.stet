@@ -86,8 +86,15 @@ fn make_card(options: Options) {
   claim io.Folder.open_or_create.calls.size <= 1
   claim before io.Folder.open_or_create(_) { not inquiry.investigate called }
   claim never uses files except [
-    io.Folder.open_or_create, io.Folder.lock, io.Folder.list, io.Folder.read, io.Folder.remove,
-    io.Folder.sync, io.Folder.save, movie.make_way, movie.write_svg,
+    io.Folder.open_or_create,
+    io.Folder.lock,
+    io.Folder.list,
+    io.Folder.read,
+    io.Folder.remove,
+    io.Folder.sync,
+    io.Folder.save,
+    movie.make_way,
+    movie.write_svg,
   ]
 
   claim if options.chosen_format() is :ppm { movie.make_way never called }
@@ -95,9 +102,10 @@ fn make_card(options: Options) {
 
   // The name comes first, so that nobody waits for the search to hear of a mistake in it.
   format = options.chosen_format()
+  var destination: io.Folder? = none
   if options.name.file() is some(file) {
     match format {
-      :ppm => io.make_folders(file.path())
+      :ppm => destination = io.Folder.open_or_create(file.path())
       :svg => movie.make_way(file)
     }
   }
@@ -115,13 +123,19 @@ fn make_card(options: Options) {
   }
 
   var written: Int = shots.size
-  match options.name.path() {
+  match destination {
     none => frames.print_frames(film, shots, options.width)
-    some(path) if options.resume => frames.resume_frames(film, shots, options.width, path, kept => {
-      tell("Kept {kept}/{shots.size} frames.")
-      written -= kept
-    })
-    some(path) => frames.save_frames(film, shots, options.width, path)
+    some(folder) if options.resume => frames.resume_frames(
+      film,
+      shots,
+      options.width,
+      folder,
+      kept => {
+        tell("Kept {kept}/{shots.size} frames.")
+        written -= kept
+      },
+    )
+    some(folder) => frames.save_frames(film, shots, options.width, folder)
   }
 
   pace = if options.interval == 1 { ", to be played at {frames_per_second} a second" } else { "" }
