@@ -58,4 +58,11 @@ for resume in '' --resume; do
   tail -n 1 err | grep -q '^passenger: "frames[/"]'
   diff -r frames other
   rm -r frames
+
+  # The folder is only emptied, as when rm -r finds a new frame there and gives up.
+  hold_when frames test -e frames/frame-0000.ppm
+  rm frames/*
+  carry_on_and_exit 1
+  tail -n 1 err | grep -q '^passenger: "frames[/"]'
+  rm -r frames
 done
