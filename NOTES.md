@@ -28,6 +28,7 @@
 12. A frame that's kept isn't written again, and the user's other files in the folder are left alone.
 13. A save writes and removes frames only in the folder that its name meant when it started, however
     folders and links are moved meanwhile.
+14. A save that exits 0 has put its whole film in one folder.
 
 ## Other rules
 - The culprit must be the only one, so a crowd in which two people would each do is passed over. He
@@ -51,7 +52,8 @@
 - Without `--resume`, saving frames first removes the folder's `frame-NNNN.ppm` files, which are those
   with exactly four digits, whoever made them. `--help` and README.md warn of that. Other files and
   all folders are left alone. Saved frames are numbered from 0 with no gaps.
-- A save follows its folder if that's renamed. If it's removed, the save exits 1 and names it.
+- A save follows its folder if that's renamed. If it's removed, or a frame is gone from it by the end,
+  the save exits 1 and names it.
 - A folder's name may end in `/.`, whether or not the folder exists yet. An SVG's may not.
 - A save of frames that's cut short leaves the start of one film, and any frames that it kept. After
   a power cut, recent frames may be missing, empty, cut off or partly zeros.

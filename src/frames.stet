@@ -97,6 +97,15 @@ fn save_all_but(film: Film, shots: [Shot], width: Width, folder: io.Folder, kept
 
   remove_frames(folder, kept)
   each_frame(film, shots, width, kept, (number, ppm) => save_frame(folder, number, ppm))
+  check_all_present(folder, shots.size)
+}
+
+// Someone who tries to remove the folder during a save may only manage to empty it.
+fn check_all_present(folder: io.Folder, count: Size) {
+  present = Set.of(folder.list().filter_map(entry => frame_number(entry.name)))
+  for number in 0..count {
+    if not present.has(number) { fail folder.error(frame_name(number), :missing) }
+  }
 }
 
 // An old film has to be gone before a new one begins, or a save that's cut short would play on into
