@@ -188,6 +188,79 @@ test "a damaged frame counts as missing, and one past the film's end is removed"
   }
 }
 
+// Each of these is like a header of width 24, in some way, and isn't one.
+fn other_headers() -> List<List<u8>> {
+  header = "P6\n24 18\n255\n".bytes
+  var headers = [
+    "P6\n# mine\n24 18\n255\n",
+    "P6 24 18 255\n",
+    "P6\n24\n18\n255\n",
+    "P6\n24 18\n255 ",
+    "P6\r\n24 18\r\n255\r\n",
+    "P6\n024 18\n255\n",
+    "P3\n2 1\n255\n",
+    "P5\n24 18\n255\n",
+    "P6\n12 18\n65535\n",
+    "P6\n18 24\n255\n",
+    "P6\n20 15\n255\n",
+    "P6\n240 180\n255\n",
+    "buy a fern\n",
+  ].map(text => copy text.bytes)
+
+  // One byte of ours is wrong, or all but one are zeros.
+  for odd in 0..header.size {
+    headers.push(List.filled_by(header.size, at => if at == odd { u8(0) } else { header[at] }))
+    headers.push(List.filled_by(header.size, at => if at == odd { header[at] } else { u8(0) }))
+  }
+
+  headers
+}
+
+test "a file that doesn't begin as the film's frames do is refused, however damaged it looks" {
+  set_time_limit(120s)
+  film = sample_film(:fern)
+  shots = film.shots().last_items(1)
+  name = each("frame-0000.ppm", "frame-0500.ppm")
+  for header in other_headers() {
+    for size in [header.size, 513, 913, frame_size(24) - 1, frame_size(24), frame_size(24) + 1] {
+      for black in [0, 1, 600, size] {
+        Fs.files["out/{name}"] = List.filled_by(size, at => {
+          header.get(at) else if at < size - black { u8('x') } else { u8(0) }
+        })
+
+        Fs.files["out/frame-0001.ppm"] = []
+        before = copy Fs.files
+        expect resume(film, shots, 24) fails OtherFilm { name }
+        expect Fs.files == before
+      }
+    }
+  }
+}
+
+test "a frame that's cut off anywhere counts as missing, with or without its first sector" {
+  set_time_limit(120s)
+  film = sample_film(:fern)
+  shots = film.shots().last_items(1)
+  whole = drawn(film, shots, 4)
+  frame = each(whole[0], List.filled(frame_size(4), u8(0)))
+  for size in 0..frame.size {
+    Fs.files["out/frame-0000.ppm"] = copy frame[..size]
+    expect resume(film, shots, 4) == 0
+    expect saved_frames() == whole
+  }
+}
+
+test "a file that's longer than a frame is refused, even if it begins like a damaged one" {
+  film = sample_film(:fern)
+  shots = film.shots().last_items(1)
+  for start in ["", "P6\n24 18\n255\n"] {
+    longer = List.filled_by(frame_size(24) + 1, at => start.get(at) else u8(0))
+    Fs.files["out/frame-0000.ppm"] = longer
+    expect resume(film, shots, 24) fails OtherFilm { .. }
+    expect saved_frames() == [longer]
+  }
+}
+
 test "resuming replaces a link that has a frame's name, and spares what it leads to" {
   film = sample_film(:fern)
   shots = film.shots().last_items(1)
