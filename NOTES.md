@@ -1,13 +1,7 @@
 # Notes
 
 ## Open questions
-- What should `--resume` do in a folder that holds another film's frames, as when `--seed`, `--width`,
-  `--every` or `--belonging` is forgotten? Keeping them would break rule 8, and replacing them would
-  throw away the work that `--resume` is meant to save, so it refuses. The price is that a save which
-  was stopped before it had removed an older film has to be run again without `--resume`.
-- How long is a "long save", whose last tenth has to take under half the time? It's taken to mean
-  minutes, as at `--width 3840`. `--resume` repeats the search, so a save with no options, which is
-  half search, takes 18 of its 32 seconds. Skipping that would need a file of our own in the folder.
+None.
 
 ## Rules that must always hold
 1. The blame is earned. With him the bridge swings wildly, without him it stays calm and everyone
@@ -29,6 +23,7 @@
 13. A save writes and removes frames only in the folder that its name meant when it started, however
     folders and links are moved meanwhile.
 14. A save that exits 0 has put its whole film in one folder.
+15. `--resume` never removes or replaces a plain file that couldn't be this film's damaged frame.
 
 ## Other rules
 - The culprit must be the only one, so a crowd in which two people would each do is passed over. He
@@ -58,12 +53,17 @@
 - A save of frames that's cut short leaves the start of one film, and any frames that it kept. After
   a power cut, recent frames may be missing, empty, cut off or partly zeros.
 - `--resume` keeps the film's whole frames, whichever run saved them, and writes only the others. A
-  `frame-NNNN.ppm` that's empty, cut off, partly zeros, a link or no picture counts as missing, and
-  is removed even if it's past the film's end.
-- If such a file is longer than a frame, or is a whole picture but not the film's frame of that
-  number, `--resume` exits 1, names the file and changes nothing.
+  `frame-NNNN.ppm` that's damaged or a link counts as missing, and is removed even if it's past the
+  film's end.
+- A plain file is damaged if it's no longer than a frame, and either has zeros in the header's place,
+  or has this film's exact header and is cut off or has a 512-byte sector of zeros. The header and
+  the zeros need only go as far as the file does, so an empty file is damaged.
+- For any other that isn't the film's frame of that number, `--resume` exits 1, names the file and
+  changes nothing. That goes for another film's frames, a cut-off frame of another width, and what's
+  no picture.
 - With `--resume`, "Kept 8/10 frames." follows the verdict, and the last line counts only the frames
   that this run wrote. Finishing the last tenth of a long save takes under half the time of all of it.
+  A long save is one that spends minutes on its frames, apart from the search.
 - `--resume` with `-` or an SVG is a wrong command line, whose message names `--resume`.
 - Runs that share a folder take turns, unless its disk has no locks. The last one's film stays.
 - The height is three quarters of the width, rounded down. The width is from 4 to 7680 pixels.

@@ -40,9 +40,15 @@ If a save is stopped by Ctrl-C, a full disk or a power cut, run it again with `-
     tmp/main big --seed 8 --width 3840                # stopped near the end
     tmp/main big --seed 8 --width 3840 --resume       # Kept 810/901 frames.
 
-The film's whole frames are kept, and only the others are written. A `frame-NNNN.ppm` that's empty,
-cut off, partly zeros or a link counts as missing, and is removed. Give the same options as before.
-If the folder has another film's frames, it exits 1 and changes nothing.
+The film's whole frames are kept, and only the others are written. Give the same options as before.
+
+A `frame-NNNN.ppm` that's empty or a link counts as missing, and is removed. So does one that's cut
+off or partly zeros, if it's no longer than a frame and begins with this film's exact header, as far
+as it goes, or with zeros in the header's place. For any other that isn't the film's frame, such as
+another film's or a picture of your own, it exits 1, names the file and changes nothing.
+
+**A picture with this film's header and a stretch of pure black can't be told from a damaged frame,
+and may still be replaced.** That includes a frame that you've retouched in black.
 
 On four cores, that whole save took 258 seconds, and its last tenth took **50**. The search is made
 again and every kept frame is read, so a short save or a slow disk gains less. With no options, where

@@ -69,22 +69,10 @@ pub fn Canvas.new(width: Size, height: Size, rows: Rows = every_row) -> Canvas {
 
 pub fn Canvas.ppm(self) -> List<u8> { concat([ppm_header(@width, @height), @pixels]) }
 
-fn ppm_header(width: Size, height: Size) -> Text { "P6\n{width} {height}\n255\n" }
+pub fn ppm_header(width: Size, height: Size) -> Text { "P6\n{width} {height}\n255\n" }
 
 pub fn ppm_size(width: Size, height: Size) -> Int {
   ppm_header(width, height).size + width * height * 3
-}
-
-// Whether these bytes have a PPM's header as it's written here, and all the pixels that it
-// promises.
-pub fn is_whole_ppm(bytes: [u8]) -> Bool {
-  rest = bytes.strip_prefix("P6\n") else return false
-  (shape, some(pixels)) = rest.cut_bytes("\n255\n") else return false
-  (width, some(height)) = shape.cut(' ') else return false
-  width.to_int() is some(columns)
-    and height.to_int() is some(rows)
-    and columns.checked_mul(rows) is some(count)
-    and count <= pixels.size / 3
 }
 
 // Whether a PPM is of this size, and has the same pixels in the rows that are painted.

@@ -34,12 +34,9 @@ test "a canvas doesn't agree with a PPM of another shape or length" {
   expect not Canvas(2, 3).agrees_with(concat([ppm, [255]]))
 }
 
-test "a PPM is whole only with all of its bytes" {
+test "a PPM's size is known without drawing it" {
   (width, height) = each((4, 3), (12, 9))
-  ppm = Canvas(width, height).ppm()
-  expect ppm.size == ppm_size(width, height)
-  for size in 0..=ppm.size { expect is_whole_ppm(ppm[..size]) == (size == ppm.size) }
-  expect not is_whole_ppm("P6\n9999999999 9999999999\n255\nABC")
+  expect Canvas(width, height).ppm().size == ppm_size(width, height)
 }
 
 test "each shape covers its area, however it's turned" (turn: u8) {

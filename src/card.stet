@@ -1,6 +1,6 @@
 // A whole frame: the heading, the two panels and the key. The card is 1200 units by 900.
 import ./ban { draw_ban }
-import ./canvas { Canvas, Rows, every_row, ppm_size }
+import ./canvas { Canvas, Rows, every_row, ppm_header, ppm_size }
 import ./figure { draw_shoe }
 import ./film { Film, Shot, frames_per_second }
 import ./geometry { circle, plate, xy }
@@ -28,6 +28,8 @@ pub fn draw_frame(film: Film, shot: Shot, width: Width, rows: Rows = every_row) 
   )
   canvas
 }
+
+pub fn frame_header(width: Width) -> Text { ppm_header(width, width * 3 / 4) }
 
 // In bytes, as a PPM.
 pub fn frame_size(width: Width) -> Int { ppm_size(width, width * 3 / 4) }

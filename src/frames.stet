@@ -2,8 +2,7 @@
 import cores
 import io
 import parallel
-import ./canvas { is_whole_ppm }
-import ./card { Width, draw_frame, frame_size, is_frame_of }
+import ./card { Width, draw_frame, frame_header, frame_size, is_frame_of }
 import ./film { Film, Shot }
 
 const frames_per_batch = 8
@@ -34,8 +33,8 @@ pub fn save_frames(film: Film, shots: [Shot], width: Width, folder: io.Folder) {
   save_all_but(film, shots, width, folder, Set())
 }
 
-// Announces how many frames it's keeping, and then saves the rest. If the folder has a picture that
-// isn't the film's, it fails with OtherFilm and changes nothing.
+// Announces how many frames it's keeping, and then saves the rest. If the folder has a file that
+// can't be the film's frame of that name, it fails with OtherFilm and changes nothing.
 pub fn resume_frames(
   film: Film,
   shots: [Shot],
@@ -76,7 +75,7 @@ fn frames_to_keep(film: Film, shots: [Shot], width: Width, folder: io.Folder) ->
     if entry.stat.size > frame_size(width) { fail OtherFilm { name: entry.name } }
 
     ppm = folder.read(entry.name)
-    if is_damaged(ppm) { return none }
+    if is_damaged(ppm, width) { return none }
     if shots.get(number) is some(shot) and is_frame_of(ppm, film, shot, width) { return number }
     fail OtherFilm { name: entry.name }
   })
@@ -84,10 +83,18 @@ fn frames_to_keep(film: Film, shots: [Shot], width: Width, folder: io.Folder) ->
   Set.of(found.filter_map(number => number))
 }
 
-// A power cut can cut a file off, or leave sectors of it as zeros. The card has no black ink.
-fn is_damaged(ppm: [u8]) -> Bool {
-  not is_whole_ppm(ppm) or ppm.chunks(sector_size).any(sector => sector.all(byte => byte == 0))
+// A power cut can cut a frame off, or leave sectors of it as zeros. The card has no black ink. But
+// other pictures do, so this goes by the header first.
+fn is_damaged(ppm: [u8], width: Width) -> Bool {
+  header = frame_header(width)
+  start = ppm.first_items(header.size)
+  if is_zeros(start) { return true }
+
+  header.bytes.starts_with(start)
+    and (ppm.size < frame_size(width) or ppm.chunks(sector_size).any(is_zeros))
 }
+
+fn is_zeros(bytes: [u8]) -> Bool { bytes.all(byte => byte == 0) }
 
 fn save_all_but(film: Film, shots: [Shot], width: Width, folder: io.Folder, kept: Set<Int>) {
   // A frame that's kept is neither written again nor removed.
