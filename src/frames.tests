@@ -261,6 +261,18 @@ test "a file that's longer than a frame is refused, even if it begins like a dam
   }
 }
 
+test "a picture that comes after the frames have been examined is spared" {
+  film = sample_film(:fern)
+  shots = film.shots().last_items(2)
+  Fs.files["out/frame-0000.ppm"] = []
+  path = each("out/frame-0000.ppm", "out/frame-0001.ppm", "out/frame-0500.ppm")
+  resume_frames(film, shots, 4, open_out(), _ => {
+    Fs.files[path] = copy "mine".bytes
+  }) catch io.Error { .. } {}
+
+  expect Fs.files.get(path) == "mine".bytes
+}
+
 test "resuming replaces a link that has a frame's name, and spares what it leads to" {
   film = sample_film(:fern)
   shots = film.shots().last_items(1)
