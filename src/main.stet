@@ -78,8 +78,9 @@ fn make_card(options: Options) {
   claim if options.chosen_format() is :svg { frames.save_frames never called }
   claim if options.chosen_format() is :svg { frames.resume_frames never called }
 
-  // With --resume, a save never starts afresh.
+  // With --resume, a save never starts afresh, and never saves over a file.
   claim if options.resume { frames.save_frames never called }
+  claim if options.resume { io.Folder.save never called }
 
   // Frames are only reached through one open folder, so it doesn't matter what its name comes to
   // mean. It's opened before the search.

@@ -106,3 +106,27 @@ test "a save that loses a frame before it's done writes it again or fails" with 
     },
   )
 }
+
+test "a resume spares a picture that takes a free name, whenever it comes" with scenarios {
+  set_time_limit(120s)
+  name = each("frame-0000.ppm", "frame-0002.ppm", "frame-0500.ppm")
+  meddle_at_each_step(
+    true,
+    () => {
+      io.save("picture", "mine")
+      io.rename_new("picture", "take1/{name}") catch io.Error { reason: :exists, .. } {}
+    },
+    (ending, whole) => {
+      if io.exists("picture") {  // The name was taken.
+        expect ending == success and contents("take1") == whole
+      } else {
+        expect io.read("take1/{name}") == "mine".bytes
+        if ending == success {
+          expect contents("take1") == whole + [copy "mine".bytes]
+        } else {
+          expect ending.exit_code == 1 and ending.message.contains(name)
+        }
+      }
+    },
+  )
+}
