@@ -30,7 +30,12 @@ pub fn print_frames(film: Film, shots: [Shot], width: Width) {
 // Saves the frames in a folder, in place of any film that's there.
 pub fn save_frames(film: Film, shots: [Shot], width: Width, folder: io.Folder) {
   _lock = take_turn(folder)
-  save_all_but(film, shots, width, folder, Set())
+  remove_frames(folder, folder.list(), (_, entry) => folder.remove(entry.name, durable: false))
+  each_frame(film, shots, width, Set(), (number, ppm) => {
+    folder.save(frame_name(number), ppm, durable: false)
+  })
+
+  check_all_present(folder, shots.size)
 }
 
 // Announces how many frames it's keeping, and then saves the rest. If the folder has a file that
@@ -43,13 +48,18 @@ pub fn resume_frames(
   announce: fn(Size),
 ) {
   // Nothing is saved or removed until every frame has been examined, and then it spares those.
-  claim before save_all_but(_, _, _, _, spared) { frames_to_keep returned spared }
-  claim never uses files except [take_turn, frames_to_keep, save_all_but, announce]
+  claim before save_all_but(_, _, _, _, listed, spared) {
+    frames_to_keep(entries: listed) returned spared
+  }
+
+  claim never uses files except [take_turn, io.Folder.list, frames_to_keep, save_all_but, announce]
 
   _lock = take_turn(folder)
-  kept = frames_to_keep(film, shots, width, folder)
+  entries = folder.list()
+  kept = frames_to_keep(film, shots, width, folder, entries)
   announce(kept.size)
-  save_all_but(film, shots, width, folder, kept)
+  save_all_but(film, shots, width, folder, entries, kept)
+  check_all_present(folder, shots.size)
 }
 
 pub type OtherFilm { name: Text }
@@ -66,10 +76,16 @@ fn take_turn(folder: io.Folder) -> io.Lock? {
 }
 
 // Nothing but the frames themselves says which film a folder holds, so each of them is examined.
-fn frames_to_keep(film: Film, shots: [Shot], width: Width, folder: io.Folder) -> Set<Int> {
+fn frames_to_keep(
+  film: Film,
+  shots: [Shot],
+  width: Width,
+  folder: io.Folder,
+  entries: [io.Entry],
+) -> Set<Int> {
   claim never uses files except [files.read]
 
-  found = cores.map(folder.list(), entry => {
+  found = cores.map(entries, entry => {
     number = try frame_number(entry.name)
     if entry.stat.kind is not :file { return none }
     if entry.stat.size > frame_size(width) { fail OtherFilm { name: entry.name } }
@@ -96,15 +112,38 @@ fn is_damaged(ppm: [u8], width: Width) -> Bool {
 
 fn is_zeros(bytes: [u8]) -> Bool { bytes.all(byte => byte == 0) }
 
-fn save_all_but(film: Film, shots: [Shot], width: Width, folder: io.Folder, kept: Set<Int>) {
+// It fails rather than touch a file that has come or changed since the entries were listed.
+fn save_all_but(
+  film: Film,
+  shots: [Shot],
+  width: Width,
+  folder: io.Folder,
+  entries: [io.Entry],
+  kept: Set<Int>,
+) {
   // A frame that's kept is neither written again nor removed.
-  claim before save_frame(_, number, _) { not kept.has(number) }
-  claim before remove_frame(_, number) { not kept.has(number) }
-  claim never uses files except [save_frame, remove_frame, io.Folder.list, io.Folder.sync]
+  claim before add_frame(_, number, _) { not kept.has(number) }
+  claim before remove_if_unchanged(_, number, _) { not kept.has(number) }
+  claim never uses files except [add_frame, remove_if_unchanged, io.Folder.sync]
 
-  remove_frames(folder, kept)
-  each_frame(film, shots, width, kept, (number, ppm) => save_frame(folder, number, ppm))
-  check_all_present(folder, shots.size)
+  remove_frames(folder, entries, (number, entry) => {
+    if not kept.has(number) { remove_if_unchanged(folder, number, entry.stat) }
+  })
+
+  each_frame(film, shots, width, kept, (number, ppm) => add_frame(folder, number, ppm))
+}
+
+fn add_frame(folder: io.Folder, number: Int, ppm: [u8]) {
+  name = frame_name(number)
+  if folder.stat(name)?.kind == :folder { fail folder.error(name, :is_folder) }
+  folder.save_new(name, ppm, durable: false)
+}
+
+fn remove_if_unchanged(folder: io.Folder, number: Int, examined: io.Stat) {
+  name = frame_name(number)
+  current = folder.stat(name) else return
+  if current != examined { fail folder.error(name, :changed) }
+  folder.remove(name, durable: false)
 }
 
 // Someone who tries to remove the folder during a save may only manage to empty it.
@@ -117,21 +156,13 @@ fn check_all_present(folder: io.Folder, count: Size) {
 
 // An old film has to be gone before a new one begins, or a save that's cut short would play on into
 // the old ending. That ending goes first, so that what's left never looks finished.
-fn remove_frames(folder: io.Folder, kept: Set<Int>) {
-  for entry in reverse folder.list() {
+fn remove_frames(folder: io.Folder, entries: [io.Entry], remove: fn(Int, io.Entry) fails io.Error) {
+  for entry in reverse entries {
     number = frame_number(entry.name) else continue
-    if entry.stat.kind is not :folder and not kept.has(number) { remove_frame(folder, number) }
+    if entry.stat.kind is not :folder { remove(number, entry) }
   }
 
   folder.sync()
-}
-
-fn save_frame(folder: io.Folder, number: Int, ppm: [u8]) {
-  folder.save(frame_name(number), ppm, durable: false)
-}
-
-fn remove_frame(folder: io.Folder, number: Int) {
-  folder.remove(frame_name(number), durable: false)
 }
 
 fn frame_name(number: Int) -> Text { "frame-{number.zero_pad(4)}.ppm" }

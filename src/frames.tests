@@ -116,6 +116,37 @@ test "a film can be saved on a disk that can't sync or lock a folder" {
   expect saved_frames().size == 2
 }
 
+test "a save that's killed at any point can be resumed, even on a disk with no locks or links" {
+  set_time_limit(120s)
+  film = sample_film(:fern)
+  shots = film.shots().last_items(2)
+  whole = drawn(film, shots, 4)
+  (is_basic, is_afresh) = (each(false, true), each(false, true))
+  var changes = 0, is_finished = false
+  while not is_finished {
+    with Fs, Disk, FileInfo, FileControl = FakeDisk.new() {
+      Fs.has_flock = not is_basic
+      Fs.supports_links = not is_basic
+      Fs.supports_new_renames = not is_basic
+      Disk.power_loss_after = changes
+      is_finished = true
+      {
+        if is_afresh { save_frames(film, shots, 4, open_out()) } else { _ = resume(film, shots, 4) }
+      } catch io.Error { .. } {
+        is_finished = false
+      }
+
+      Disk.power_loss_after = -1
+      Disk.kill_process()
+      _ = resume(film, shots, 4)
+      expect saved_frames() == whole
+      if not is_basic { expect io.list_names("out").size == 2 }
+    }
+
+    changes += 1
+  }
+}
+
 test "saves that overlap in one folder leave one of their films, whole" {
   set_time_limit(120s)
   film = sample_film(:fern)
@@ -268,9 +299,15 @@ test "a picture that comes after the frames have been examined is spared" {
   path = each("out/frame-0000.ppm", "out/frame-0001.ppm", "out/frame-0500.ppm")
   resume_frames(film, shots, 4, open_out(), _ => {
     Fs.files[path] = copy "mine".bytes
-  }) catch io.Error { .. } {}
+  }) catch io.Error { reason: :changed | :exists, .. } {}
 
   expect Fs.files.get(path) == "mine".bytes
+}
+
+test "resuming says so if a folder has a frame's name" {
+  film = sample_film(:fern)
+  io.make_folders("out/frame-0000.ppm")
+  expect resume(film, film.shots().last_items(1), 4) fails io.Error { reason: :is_folder, .. }
 }
 
 test "resuming replaces a link that has a frame's name, and spares what it leads to" {

@@ -90,10 +90,12 @@ fn make_card(options: Options) {
     io.Folder.open_or_create,
     io.Folder.lock,
     io.Folder.list,
+    io.Folder.stat,
     io.Folder.read,
     io.Folder.remove,
     io.Folder.sync,
     io.Folder.save,
+    io.Folder.save_new,
     movie.make_way,
     movie.write_svg,
   ]
