@@ -1,5 +1,5 @@
 #!/bin/sh
-# Names the same folder to the built program, $PROGRAM, in several ways.
+# Gives odd names to the built program, $PROGRAM. Unlike a test, it runs under its limits.
 set -eu
 
 film='--seed 8 --width 4 --every 100'
@@ -29,3 +29,17 @@ for resume in '' --resume; do
   (cd new/film && rm frame-0003.ppm && expect_film . ./. $resume)
   rm -r new
 done
+
+# Takes a name, and the part of it that has to be called no folder, in the only line that's printed.
+expect_in_the_way() {
+  code=0
+  "$PROGRAM" "$1" --seed 8 > out 2> err || code=$?
+  [ "$code" = 1 ] && [ ! -s out ] && [ "$(cat err)" = "passenger: \"$2\": it isn't a folder" ] || {
+    echo "$1: exit code $code: $(cat err)"
+    exit 1
+  }
+}
+
+echo keep > plain
+expect_in_the_way plain/a.svg plain
+[ "$(cat plain)" = keep ]
