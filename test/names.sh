@@ -41,5 +41,15 @@ expect_in_the_way() {
 }
 
 echo keep > plain
-expect_in_the_way plain/a.svg plain
+mkdir real
+echo keep > real/plain
+ln -s plain link-to-plain
+mkfifo pipe
+for obstacle in plain ./plain real/plain "$top/plain" link-to-plain pipe /dev/null; do
+  for parent in "$obstacle" "$obstacle/b" "$obstacle/b/c" "$obstacle/." "$obstacle/.."; do
+    expect_in_the_way "$parent/a.svg" "$parent"
+    expect_in_the_way "$parent/frames" "${parent%/.}/frames"
+  done
+done
+
 [ "$(cat plain)" = keep ]
