@@ -44,6 +44,8 @@ None.
   people, the deck and the rings are within two pixels of their places at width 960.
 - Saving an SVG makes any missing folders, and replaces the file whole or not at all. A name that's a
   folder, or ends in a slash, exits 1 before the search. Other files are left alone.
+- A name with a file in place of one of its folders exits 1 before the search, with one line that
+  says that it isn't a folder.
 - Without `--resume`, saving frames first removes the folder's `frame-NNNN.ppm` files, which are those
   with exactly four digits, whoever made them. `--help` and README.md warn of that. Other files and
   all folders are left alone. Saved frames are numbered from 0 with no gaps.
