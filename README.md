@@ -34,6 +34,9 @@ straight into a video encoder.
 **Warning:** without `--resume`, saving frames removes any `frame-NNNN.ppm` that's in the folder,
 without asking, even if another program wrote it.
 
+A save stays in the folder that its name meant when it started, even if that's renamed or a link is
+pointed elsewhere. If the folder is removed or emptied meanwhile, it exits 1 and names the folder.
+
 ## Carrying on
 If a save is stopped by Ctrl-C, a full disk or a power cut, run it again with `--resume`.
 
@@ -49,6 +52,9 @@ another film's or a picture of your own, it exits 1, names the file and changes 
 
 **A picture with this film's header and a stretch of pure black can't be told from a damaged frame,
 and may still be replaced.** That includes a frame that you've retouched in black.
+
+If another program puts a file where a frame is about to go, the resume stops there and exits 1. But
+it can't notice a damaged frame being replaced in the instant before it removes that frame.
 
 On four cores, that whole save took 258 seconds, and its last tenth took **50**. The search is made
 again and every kept frame is read, so a short save or a slow disk gains less. With no options, where
@@ -110,9 +116,14 @@ all, and how it looks, is only tested.
 **Saving an SVG** never runs the code that saves or removes frames. It uses the library's
 all-or-nothing save, but that the file always holds a whole film is only tested.
 
+**Saving frames** opens one folder, before the search, and reaches files only through that open
+folder, never by its name again. That it's the folder you named, and that a save which exits 0 has
+put the whole film there, is only tested.
+
 **Resuming** examines the folder before it writes or removes any frame, and then spares the frames
-that it chose to keep. Which frames it keeps, and which folders it refuses, is only tested. So no
-proof says that your finished frames, or another film's, are safe from being replaced.
+that it chose to keep. It writes only by the library's save that refuses a name that's taken. Which
+files it keeps, removes or refuses is only tested. So no proof says that your finished frames, another
+film's or your own pictures are safe from being removed.
 
 The compiler also checks that no clock, file or fresh randomness reaches the search or the drawing.
 
@@ -131,11 +142,17 @@ The compiler also checks that no clock, file or fresh randomness reaches the sea
 - That a seed repeats its film, and that the frames are saved in order as well-formed PPM.
 - That a save removes only `frame-NNNN.ppm` files, and never mixes two films, even if it's cut short
   or another run shares the folder.
+- That a save finishes in its own folder and leaves the other alone, if a link is pointed elsewhere or
+  the folder is renamed before any one of its file operations. That it exits 1 if the folder is removed
+  or it loses a frame.
 - That a resumed save ends with the frames of an unbroken one, byte for byte, and leaves other files
   alone: with frames missing or damaged, after repeated power cuts, on a disk that keeps filling, and
   while other runs share the folder. `slow/resuming.sh` kills real saves, and times the last tenth.
 - That `--resume` refuses the frames of another crowd, belonging, width or `--every`, and that the
   rows it compares tell such frames apart, on samples up to width 383.
+- That it refuses files with some 40 other headers, whole, cut off or partly black, and spares a
+  picture that comes while it's running.
+- That a folder's name may end in `/.`, and that a file in place of a folder is reported at once.
 - That the SVG is the same film, by playing it back: every person, shoe and ring and the deck, within
   1.2 pixels at width 960, in every 13th frame of one film and in 13 frames of seven. On one crowd,
   its words, its ending for each belonging, and its first frame where nothing can animate.

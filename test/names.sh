@@ -1,5 +1,5 @@
 #!/bin/sh
-# Gives odd names to the built program, $PROGRAM. Unlike a test, it runs under its limits.
+# Gives odd names to the built program, $PROGRAM. Only the built one runs under its limits.
 set -eu
 
 film='--seed 8 --width 4 --every 100'
