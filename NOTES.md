@@ -63,8 +63,8 @@ None.
 - For any other that isn't the film's frame of that number, `--resume` exits 1, names the file and
   changes nothing. That goes for another film's frames, a cut-off frame of another width, and what's
   no picture.
-- If another program puts a file where `--resume` is about to write or remove one, it exits 1 and names
-  that file. The frames that it has written stay.
+- If another program puts a file where `--resume` is about to write or remove one, it exits 1 and
+  names that file. The frames that it has written stay.
 - With `--resume`, "Kept 8/10 frames." follows the verdict, and the last line counts only the frames
   that this run wrote. Finishing the last tenth of a long save takes under half the time of all of it.
   A long save is one that spends minutes on its frames, apart from the search.

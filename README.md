@@ -142,9 +142,9 @@ The compiler also checks that no clock, file or fresh randomness reaches the sea
 - That a seed repeats its film, and that the frames are saved in order as well-formed PPM.
 - That a save removes only `frame-NNNN.ppm` files, and never mixes two films, even if it's cut short
   or another run shares the folder.
-- That a save finishes in its own folder and leaves the other alone, if a link is pointed elsewhere or
-  the folder is renamed before any one of its file operations. That it exits 1 if the folder is removed
-  or it loses a frame.
+- That a save finishes in its own folder and leaves the other alone, if a link is pointed elsewhere
+  or the folder is renamed, at any step after it has been opened. That it exits 1 if the folder is
+  removed or it loses a frame.
 - That a resumed save ends with the frames of an unbroken one, byte for byte, and leaves other files
   alone: with frames missing or damaged, after repeated power cuts, on a disk that keeps filling, and
   while other runs share the folder. `slow/resuming.sh` kills real saves, and times the last tenth.
