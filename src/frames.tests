@@ -2,6 +2,7 @@ import file_details
 import sim
 import system { FakeDisk }
 import tasks
+import ./disks { at_each_power_cut, drawn, open_out, saved_frames }
 import ./samples { sample_film }
 
 with Fs, Disk, FileInfo, FileControl = FakeDisk.new()
@@ -22,8 +23,6 @@ test frame_number {
   "0003"               => none
   "holiday.ppm"        => none
 }
-
-fn open_out() -> io.Folder { io.Folder.open_or_create("out") }
 
 // Saves this many of a film's frames in out/, as small as they come.
 fn save_stills(film: Film, count: Size) {
@@ -72,41 +71,26 @@ test "a save that fails doesn't leave the old film's ending after the new film's
   expect Fs.files.get("out/frame-0002.ppm") != old_ending
 }
 
-// What the files with a frame's name hold, in the order that they'd be played.
-fn saved_frames() -> List<List<u8>> {
-  paths = Fs.files.keys().filter(path => path.starts_with("out/frame-"))
-  paths.sorted().map(path => Fs.files[path])
-}
-
 test "wherever a save is stopped, the folder never holds parts of two films" {
   set_time_limit(120s)
   film = sample_film(:fern)
   old_film = List.filled_by(each(2, 5), number => copy "old {number}".bytes)
-  new_film = film.shots().last_items(3).map(shot => draw_frame(film, shot, 4).ppm())
-  var changes = 0, is_finished = false
-  while not is_finished {
-    for luck in 0..8 {
-      with Fs, Disk, FileInfo, FileControl = FakeDisk.new() {
-        for number, frame in old_film { Fs.files["out/frame-000{number}.ppm"] = frame }
-        Disk.power_loss_after = changes
-        is_finished = true
-        save_stills(film, 3) catch _ { is_finished = false }
+  new_film = drawn(film, film.shots().last_items(3), 4)
+  at_each_power_cut(8, (edit cut) => with Fs, Disk, FileInfo, FileControl = FakeDisk.new() {
+    for number, frame in old_film { Fs.files["out/frame-000{number}.ppm"] = frame }
+    cut.during(() => save_stills(film, 3))
 
-        // This is what a kill or a failing disk leaves: the start of one film.
-        left = saved_frames()
-        expect left == old_film.first_items(left.size) or left == new_film.first_items(left.size)
-        expect left.size == 0 or Fs.files.has("out/frame-000{left.size - 1}.ppm")
-        if is_finished { expect left == new_film }
+    // This is what a kill or a failing disk leaves: the start of one film.
+    left = saved_frames()
+    expect left == old_film.first_items(left.size) or left == new_film.first_items(left.size)
+    expect left.size == 0 or Fs.files.has("out/frame-000{left.size - 1}.ppm")
+    if cut.is_too_late { expect left == new_film }
 
-        // A power cut can also lose or tear frames.
-        Disk.restart(luck)
-        expect saved_frames().count(frame => old_film.has(frame)) is 0
-          or saved_frames().all(frame => old_film.has(frame))
-      }
-    }
-
-    changes += 1
-  }
+    // A power cut can also lose or tear frames.
+    Disk.restart(cut.luck)
+    expect saved_frames().count(frame => old_film.has(frame)) is 0
+      or saved_frames().all(frame => old_film.has(frame))
+  })
 }
 
 test "a film can be saved on a disk that can't sync or lock a folder" {
@@ -122,29 +106,20 @@ test "a save that's killed at any point can be resumed, even on a disk with no l
   shots = film.shots().last_items(2)
   whole = drawn(film, shots, 4)
   (is_basic, is_afresh) = (each(false, true), each(false, true))
-  var changes = 0, is_finished = false
-  while not is_finished {
-    with Fs, Disk, FileInfo, FileControl = FakeDisk.new() {
-      Fs.has_flock = not is_basic
-      Fs.supports_links = not is_basic
-      Fs.supports_new_renames = not is_basic
-      Disk.power_loss_after = changes
-      is_finished = true
-      {
-        if is_afresh { save_frames(film, shots, 4, open_out()) } else { _ = resume(film, shots, 4) }
-      } catch io.Error { .. } {
-        is_finished = false
-      }
+  at_each_power_cut(1, (edit cut) => with Fs, Disk, FileInfo, FileControl = FakeDisk.new() {
+    Fs.has_flock = not is_basic
+    Fs.supports_links = not is_basic
+    Fs.supports_new_renames = not is_basic
+    cut.during(() => {
+      if is_afresh { save_frames(film, shots, 4, open_out()) } else { _ = resume(film, shots, 4) }
+    })
 
-      Disk.power_loss_after = -1
-      Disk.kill_process()
-      _ = resume(film, shots, 4)
-      expect saved_frames() == whole
-      if not is_basic { expect io.list_names("out").size == 2 }
-    }
-
-    changes += 1
-  }
+    Disk.power_loss_after = -1
+    Disk.kill_process()
+    _ = resume(film, shots, 4)
+    expect saved_frames() == whole
+    if not is_basic { expect io.list_names("out").size == 2 }
+  })
 }
 
 test "saves that overlap in one folder leave one of their films, whole" {
@@ -160,13 +135,7 @@ test "saves that overlap in one folder leave one of their films, whole" {
     )
   })
 
-  expect jobs.any(((count, width)) => {
-    saved_frames() == shots.last_items(count).map(shot => draw_frame(film, shot, width).ppm())
-  })
-}
-
-fn drawn(film: Film, shots: [Shot], width: Width) -> List<List<u8>> {
-  shots.map(shot => draw_frame(film, shot, width).ppm())
+  expect jobs.any(((count, width)) => saved_frames() == drawn(film, shots.last_items(count), width))
 }
 
 // Resumes a save in out/, and returns how many frames were kept.
@@ -346,30 +315,21 @@ test "however often the power fails, resuming ends with the frames of an unbroke
   film = sample_film(:fern)
   shots = thin_out(film.shots(), 400)
   whole = drawn(film, shots, 24)  // A frame has three sectors, so it can be torn.
-  var changes = 0, is_finished = false
-  while not is_finished {
-    for luck in 0..4 {
-      with Fs, Disk, FileInfo, FileControl = FakeDisk.new() {
-        io.make_folders("out")
-        io.save("out/notes.txt", "keep")
-        Disk.power_loss_after = changes
-        is_finished = true
-        save_frames(film, shots, 24, open_out()) catch _ { is_finished = false }
-        Disk.restart(luck + 4 * changes)
+  at_each_power_cut(4, (edit cut) => with Fs, Disk, FileInfo, FileControl = FakeDisk.new() {
+    io.make_folders("out")
+    io.save("out/notes.txt", "keep")
+    cut.during(() => save_frames(film, shots, 24, open_out()))
+    Disk.restart(cut.luck + 4 * cut.changes)
 
-        Disk.power_loss_after = 4 * luck + changes % 4
-        _ = resume(film, shots, 24) catch io.Error { .. } { 0 }
-        Disk.restart(luck + 7 * changes)
+    Disk.power_loss_after = 4 * cut.luck + cut.changes % 4
+    _ = resume(film, shots, 24) catch io.Error { .. } { 0 }
+    Disk.restart(cut.luck + 7 * cut.changes)
 
-        intact = saved_frames().count(frame => whole.has(frame))
-        expect resume(film, shots, 24) == intact
-        expect saved_frames() == whole
-        expect Fs.files["out/notes.txt"] == "keep".bytes
-      }
-    }
-
-    changes += 1
-  }
+    intact = saved_frames().count(frame => whole.has(frame))
+    expect resume(film, shots, 24) == intact
+    expect saved_frames() == whole
+    expect Fs.files["out/notes.txt"] == "keep".bytes
+  })
 }
 
 test "a save that keeps filling the disk gets further each time that it's resumed" {

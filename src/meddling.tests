@@ -4,7 +4,7 @@ import io
 import sim
 import tasks
 import server/scenarios { start_command, write_file }
-import ./card { draw_frame }
+import ./disks { drawn }
 import ./film { Film, Shot }
 import ./frames { resume_frames, save_frames }
 import ./samples { sample_film }
@@ -35,7 +35,7 @@ fn save(film: Film, shots: [Shot], is_resuming: Bool) -> u8 {
 fn meddle_at_each_step(is_resuming: Bool, meddle: concurrent fn(), check: fn(Ending, [List<u8>])) {
   film = sample_film(:fern)
   shots = film.shots().last_items(3)
-  whole = shots.map(shot => draw_frame(film, shot, 4).ppm())
+  whole = drawn(film, shots, 4)
   var step = 1, is_finished = false
   while not is_finished {
     scenarios.run(() => save(film, shots, is_resuming), autostart: false, () => {

@@ -2,6 +2,7 @@ import sim
 import system { FakeDisk }
 import tasks
 import ./crossing
+import ./disks { at_each_power_cut }
 import ./samples { sample_film }
 
 with Fs, Disk, FileInfo, FileControl = FakeDisk.new()
@@ -13,28 +14,19 @@ test "wherever a save is stopped, the file is the old one or the whole new one" 
   film = sample_film(:fern)
   new_film = draw_svg(film, ending, 960).into_bytes()
   old_film: List<u8>? = each(none, copy "old".bytes)
-  var changes = 0, is_finished = false
-  while not is_finished {
-    for luck in 0..3 {
-      with Fs, Disk, FileInfo, FileControl = FakeDisk.new() {
-        if old_film is some(contents) { Fs.files["card.svg"] = contents }
-        Fs.files["frame-0000.ppm"] = copy "mine".bytes
-        Disk.power_loss_after = changes
-        is_finished = true
-        write_svg(film, ending, 960, "card.svg") catch _ { is_finished = false }
+  at_each_power_cut(3, (edit cut) => with Fs, Disk, FileInfo, FileControl = FakeDisk.new() {
+    if old_film is some(contents) { Fs.files["card.svg"] = contents }
+    Fs.files["frame-0000.ppm"] = copy "mine".bytes
+    cut.during(() => write_svg(film, ending, 960, "card.svg"))
 
-        // First as a kill or a failing disk leaves it, and then as a power cut does.
-        for _ in 0..2 {
-          left = Fs.files.get("card.svg")
-          expect left == new_film or left == old_film and not is_finished
-          expect Fs.files["frame-0000.ppm"] == "mine".bytes
-          Disk.restart(luck)
-        }
-      }
+    // First as a kill or a failing disk leaves it, and then as a power cut does.
+    for _ in 0..2 {
+      left = Fs.files.get("card.svg")
+      expect left == new_film or left == old_film and not cut.is_too_late
+      expect Fs.files["frame-0000.ppm"] == "mine".bytes
+      Disk.restart(cut.luck)
     }
-
-    changes += 1
-  }
+  })
 }
 
 test "saves that overlap leave one of their films, whole, and nothing else" {
