@@ -111,3 +111,17 @@ pub fn Film.shots(self) -> List<Shot> uses nothing {
 
   shots
 }
+
+pub type Interval = Int where it >= 1
+
+// One shot in every `interval`, counting back from the last, so that the ending is never lost.
+pub fn thin_out(shots: [Shot], interval: Interval) -> List<Shot> {
+  claim identical(result.last(), shots.last())
+
+  var kept = List<Shot>()
+  for at, shot in shots {
+    if (shots.size - 1 - at) % interval == 0 { kept.push(shot) }
+  }
+
+  kept
+}

@@ -20,3 +20,11 @@ test "the film tells the story in order, and ends wild above and calm below" {
   expect film.lower[duration].arrived() == 299
   expect film.lower.all(lower => lower.deck.sway() <= 0.01 and lower.in_step() == 0)
 }
+
+test "thinning out keeps evenly spaced frames, and always the last" {
+  shots = List.filled_by(7, tick => Shot { tick })
+  expect thin_out(shots, 1) == shots
+  expect thin_out(shots, 4) == [shots[2], shots[6]]
+  expect thin_out(shots, Int.max_value()) == [shots[6]]
+  expect thin_out([], 3).is_empty()
+}

@@ -8,20 +8,6 @@ import ./film { Film, Shot }
 const frames_per_batch = 8
 const sector_size = 512
 
-pub type Interval = Int where it >= 1
-
-// One shot in every `interval`, counting back from the last, so that the ending is never lost.
-pub fn thin_out(shots: [Shot], interval: Interval) -> List<Shot> {
-  claim identical(result.last(), shots.last())
-
-  var kept = List<Shot>()
-  for at, shot in shots {
-    if (shots.size - 1 - at) % interval == 0 { kept.push(shot) }
-  }
-
-  kept
-}
-
 // Prints the frames one after another, which is a stream that video tools can read.
 pub fn print_frames(film: Film, shots: [Shot], width: Width) {
   each_frame(film, shots, width, Set(), (_, ppm) => io.write_stdout(ppm))

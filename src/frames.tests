@@ -3,17 +3,10 @@ import sim
 import system { FakeDisk }
 import tasks
 import ./disks { at_each_power_cut, drawn, open_out, saved_frames }
+import ./film { thin_out }
 import ./samples { sample_film }
 
 with Fs, Disk, FileInfo, FileControl = FakeDisk.new()
-
-test "thinning out keeps evenly spaced frames, and always the last" {
-  shots = List.filled_by(7, tick => Shot { tick })
-  expect thin_out(shots, 1) == shots
-  expect thin_out(shots, 4) == [shots[2], shots[6]]
-  expect thin_out(shots, Int.max_value()) == [shots[6]]
-  expect thin_out([], 3).is_empty()
-}
 
 test frame_number {
   "frame-0003.ppm"     => 3

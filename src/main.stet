@@ -4,8 +4,8 @@ import system
 import ./belongings { Belonging }
 import ./card { Width }
 import ./crossing { Crossing, duration }
-import ./film { Film, Shot, frames_per_second }
-import ./frames { Interval }
+import ./film { Film, Interval, Shot, frames_per_second, thin_out }
+import ./frames
 import ./inquiry
 import ./movie
 
@@ -118,7 +118,7 @@ fn make_card(options: Options) {
   tell("With him: {outcome(film.upper[duration])}.")
   tell("Without him: {outcome(film.lower[duration])}.")
 
-  shots = frames.thin_out(film.shots(), options.interval)
+  shots = thin_out(film.shots(), options.interval)
   if format is :svg {
     movie.write_svg(film, shots, options.width, options.name.path())
     seconds = F64(shots.size) / F64(frames_per_second)
