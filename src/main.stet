@@ -5,9 +5,11 @@ import ./belongings { Belonging }
 import ./card { Width }
 import ./crossing { Crossing, duration }
 import ./film { Film, Interval, Shot, frames_per_second, thin_out }
-import ./frames
+import ./frame_folder { save_frames }
+import ./frames { print_frames }
 import ./inquiry
 import ./movie
+import ./resuming { resume_frames }
 
 type Format = ppm | svg
 
@@ -58,28 +60,24 @@ fn make_card(options: Options) {
   claim before inquiry.investigate(seed) { seed == options.seed }
 
   // Whichever way the frames leave, they end with the finished ban of the thing that was asked for.
-  claim before frames.save_frames(film, shots, _, _) {
+  claim before save_frames(film, shots, _, _) { ends_by_banning(film, shots, options.belonging) }
+
+  claim before resume_frames(film, shots, _, _, _) {
     ends_by_banning(film, shots, options.belonging)
   }
 
-  claim before frames.resume_frames(film, shots, _, _, _) {
-    ends_by_banning(film, shots, options.belonging)
-  }
-
-  claim before frames.print_frames(film, shots, _) {
-    ends_by_banning(film, shots, options.belonging)
-  }
+  claim before print_frames(film, shots, _) { ends_by_banning(film, shots, options.belonging) }
 
   claim before movie.write_svg(film, shots, _, _) {
     ends_by_banning(film, shots, options.belonging)
   }
 
   // Saving an SVG never removes or writes a frame.
-  claim if options.chosen_format() is :svg { frames.save_frames never called }
-  claim if options.chosen_format() is :svg { frames.resume_frames never called }
+  claim if options.chosen_format() is :svg { save_frames never called }
+  claim if options.chosen_format() is :svg { resume_frames never called }
 
   // With --resume, a save never starts afresh, and never saves over a file.
-  claim if options.resume { frames.save_frames never called }
+  claim if options.resume { save_frames never called }
   claim if options.resume { io.Folder.save never called }
 
   // Frames are only reached through one open folder, so it doesn't matter what its name comes to
@@ -127,18 +125,12 @@ fn make_card(options: Options) {
 
   var written: Int = shots.size
   match destination {
-    none => frames.print_frames(film, shots, options.width)
-    some(folder) if options.resume => frames.resume_frames(
-      film,
-      shots,
-      options.width,
-      folder,
-      kept => {
-        tell("Kept {kept}/{shots.size} frames.")
-        written -= kept
-      },
-    )
-    some(folder) => frames.save_frames(film, shots, options.width, folder)
+    none => print_frames(film, shots, options.width)
+    some(folder) if options.resume => resume_frames(film, shots, options.width, folder, kept => {
+      tell("Kept {kept}/{shots.size} frames.")
+      written -= kept
+    })
+    some(folder) => save_frames(film, shots, options.width, folder)
   }
 
   pace = if options.interval == 1 { ", to be played at {frames_per_second} a second" } else { "" }

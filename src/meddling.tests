@@ -6,7 +6,8 @@ import tasks
 import server/scenarios { start_command, write_file }
 import ./disks { drawn }
 import ./film { Film, Shot }
-import ./frames { resume_frames, save_frames }
+import ./frame_folder { save_frames }
+import ./resuming { resume_frames }
 import ./samples { sample_film }
 
 data Ending { exit_code: Int?, message: Text }
