@@ -101,7 +101,7 @@ test "a file that doesn't begin as the film's frames do is refused, however dama
 
         Fs.files["out/frame-0001.ppm"] = []
         before = copy Fs.files
-        expect resume(film, shots, 24) fails OtherFilm { name }
+        expect resume(film, shots, 24) fails UnknownFile { name }
         expect Fs.files == before
       }
     }
@@ -127,7 +127,7 @@ test "a file that's longer than a frame is refused, even if it begins like a dam
   for start in ["", "P6\n24 18\n255\n"] {
     longer = List.filled_by(frame_size(24) + 1, at => start.get(at) else u8(0))
     Fs.files["out/frame-0000.ppm"] = longer
-    expect resume(film, shots, 24) fails OtherFilm { .. }
+    expect resume(film, shots, 24) fails UnknownFile { .. }
     expect saved_frames() == [longer]
   }
 }
@@ -177,7 +177,7 @@ test "resuming another film's save is refused, and changes nothing" {
   for number, frame in other { Fs.files["out/{frame_name(number)}"] = frame }
   Fs.files["out/frame-0001.ppm"] = []
   before = copy Fs.files
-  expect resume(film, shots, 96) fails OtherFilm { .. }
+  expect resume(film, shots, 96) fails UnknownFile { .. }
   expect Fs.files == before
 }
 
@@ -258,7 +258,7 @@ test "a resume that overlaps another film's save leaves that film, whole" {
   save_stills(film, 1)
   simulate(only: [], () => {
     _ = tasks.map([true, false], is_resuming => if is_resuming {
-      _ = resume(film, shots, 4) catch OtherFilm { .. } { 0 }
+      _ = resume(film, shots, 4) catch UnknownFile { .. } { 0 }
     } else {
       save_frames(film, shots[..2], 8, open_out())
     })
