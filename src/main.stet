@@ -52,6 +52,29 @@ fn read_options() -> Options {
   options
 }
 
+// Where the film goes, and in what form.
+type Destination =
+  | svg(Path?)  // It's printed if there's no path.
+  | printed_frames
+  | fresh_folder(io.Folder)
+  | resumed_folder(io.Folder)
+
+// Makes any folders that the name needs, and fails if the film couldn't be saved under it.
+fn prepare_destination(options: Options) -> Destination {
+  match (options.chosen_format(), options.name.file()) {
+    (:svg, none) => :svg(none)
+    (:svg, some(file)) => {
+      movie.make_way(file)
+      :svg(file.path())
+    }
+    (:ppm, none) => :printed_frames
+    (:ppm, some(file)) => {
+      folder = io.Folder.open_or_create(file.path())
+      if options.resume { :resumed_folder(folder) } else { :fresh_folder(folder) }
+    }
+  }
+}
+
 spec fn ends_by_banning(film: Film, shots: [Shot], belonging: Belonging) -> Bool {
   film.banned == belonging and shots.last() == Shot { tick: duration, ending: 6.0 }
 }
@@ -102,14 +125,7 @@ fn make_card(options: Options) {
   claim if options.chosen_format() is :ppm { movie.write_svg never called }
 
   // The name comes first, so that nobody waits for the search to hear of a mistake in it.
-  format = options.chosen_format()
-  var destination: io.Folder? = none
-  if options.name.file() is some(file) {
-    match format {
-      :ppm => destination = io.Folder.open_or_create(file.path())
-      :svg => movie.make_way(file)
-    }
-  }
+  destination = prepare_destination(options)
 
   film = Film(inquiry.investigate(options.seed), options.belonging)
   tell("It was passenger {film.verdict.culprit + 1} of crowd {film.verdict.crowd_number + 1}.")
@@ -117,24 +133,33 @@ fn make_card(options: Options) {
   tell("Without him: {outcome(film.lower[duration])}.")
 
   shots = thin_out(film.shots(), options.interval)
-  if format is :svg {
-    movie.write_svg(film, shots, options.width, options.name.path())
-    seconds = F64(shots.size) / F64(frames_per_second)
-    return tell("Wrote a film of {seconds.to_fixed(2)} seconds.")
-  }
-
-  var written: Int = shots.size
   match destination {
-    none => print_frames(film, shots, options.width)
-    some(folder) if options.resume => resume_frames(film, shots, options.width, folder, kept => {
-      tell("Kept {kept}/{shots.size} frames.")
-      written -= kept
-    })
-    some(folder) => save_frames(film, shots, options.width, folder)
-  }
+    :svg(path) => {
+      movie.write_svg(film, shots, options.width, path)
+      seconds = F64(shots.size) / F64(frames_per_second)
+      tell("Wrote a film of {seconds.to_fixed(2)} seconds.")
+    }
+    :printed_frames => {
+      print_frames(film, shots, options.width)
+      tell_written(shots.size, options.interval)
+    }
+    :fresh_folder(folder) => {
+      save_frames(film, shots, options.width, folder)
+      tell_written(shots.size, options.interval)
+    }
+    :resumed_folder(folder) => {
+      written = resume_frames(film, shots, options.width, folder, kept => {
+        tell("Kept {kept}/{shots.size} frames.")
+      })
 
-  pace = if options.interval == 1 { ", to be played at {frames_per_second} a second" } else { "" }
-  tell("Wrote {written.with_noun("frame", "frames")}{pace}.")
+      tell_written(written, options.interval)
+    }
+  }
+}
+
+fn tell_written(count: Int, interval: Interval) {
+  pace = if interval == 1 { ", to be played at {frames_per_second} a second" } else { "" }
+  tell("Wrote {count.with_noun("frame", "frames")}{pace}.")
 }
 
 fn outcome(end: Crossing) -> Text {

@@ -20,7 +20,7 @@ fn save(film: Film, shots: [Shot], is_resuming: Bool) -> u8 {
     folder = io.Folder.open_or_create("current")
     _ = tasks.sleep(10s)
     if is_resuming {
-      resume_frames(film, shots, 4, folder, _ => {})
+      _ = resume_frames(film, shots, 4, folder, _ => {})
     } else {
       save_frames(film, shots, 4, folder)
     }

@@ -18,15 +18,16 @@ UnknownFile is Shown {
   }
 }
 
-// Announces how many frames it's keeping, and then saves the rest. It changes nothing if the folder
-// has an UnknownFile, and fails rather than touch a file that comes or changes while it runs.
+// Announces how many frames it's keeping, saves the rest, and returns how many it saved. It changes
+// nothing if the folder has an UnknownFile, and fails rather than touch a file that comes or
+// changes while it runs.
 pub fn resume_frames(
   film: Film,
   shots: [Shot],
   width: Width,
   folder: io.Folder,
   announce: fn(Size),
-) {
+) -> Int {
   // Nothing is saved or removed until every frame has been examined, and then it spares those.
   claim before remove_damaged(_, listed, spared) { frames_to_keep(entries: listed) returned spared }
 
@@ -47,6 +48,7 @@ pub fn resume_frames(
   remove_damaged(folder, entries, kept)
   add_missing(film, shots, width, folder, kept)
   check_all_present(folder, shots.size)
+  shots.size - kept.size
 }
 
 // Nothing but the frames themselves says which film a folder holds, so each of them is examined.

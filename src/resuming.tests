@@ -12,7 +12,8 @@ with Fs, Disk, FileInfo, FileControl = FakeDisk.new()
 // Resumes a save in out/, and returns how many frames were kept.
 fn resume(film: Film, shots: [Shot], width: Width) -> Int {
   var kept = -1
-  resume_frames(film, shots, width, open_out(), count => { kept = count })
+  written = resume_frames(film, shots, width, open_out(), count => { kept = count })
+  expect written == shots.size - kept
   kept
 }
 
@@ -137,9 +138,11 @@ test "a picture that comes after the frames have been examined is spared" {
   shots = film.shots().last_items(2)
   Fs.files["out/frame-0000.ppm"] = []
   path = each("out/frame-0000.ppm", "out/frame-0001.ppm", "out/frame-0500.ppm")
-  resume_frames(film, shots, 4, open_out(), _ => {
+  _ = resume_frames(film, shots, 4, open_out(), _ => {
     Fs.files[path] = copy "mine".bytes
-  }) catch io.Error { reason: :changed | :exists, .. } {}
+  }) catch io.Error { reason: :changed | :exists, .. } {
+    0
+  }
 
   expect Fs.files.get(path) == "mine".bytes
 }
