@@ -8,8 +8,8 @@ import ./film { Film, Interval, Shot, frames_per_second, thin_out }
 import ./frame_folder { save_frames }
 import ./frames { print_frames }
 import ./inquiry
-import ./movie
 import ./resuming { resume_frames }
+import ./svg_file
 
 type Format = ppm | svg
 
@@ -64,7 +64,7 @@ fn prepare_destination(options: Options) -> Destination {
   match (options.chosen_format(), options.name.file()) {
     (:svg, none) => :svg(none)
     (:svg, some(file)) => {
-      movie.make_way(file)
+      svg_file.prepare_path(file)
       :svg(file.path())
     }
     (:ppm, none) => :printed_frames
@@ -91,7 +91,7 @@ fn make_card(options: Options) {
 
   claim before print_frames(film, shots, _) { ends_by_banning(film, shots, options.belonging) }
 
-  claim before movie.write_svg(film, shots, _, _) {
+  claim before svg_file.write_svg(film, shots, _, _) {
     ends_by_banning(film, shots, options.belonging)
   }
 
@@ -117,12 +117,12 @@ fn make_card(options: Options) {
     io.Folder.sync,
     io.Folder.save,
     io.Folder.save_new,
-    movie.make_way,
-    movie.write_svg,
+    svg_file.prepare_path,
+    svg_file.write_svg,
   ]
 
-  claim if options.chosen_format() is :ppm { movie.make_way never called }
-  claim if options.chosen_format() is :ppm { movie.write_svg never called }
+  claim if options.chosen_format() is :ppm { svg_file.prepare_path never called }
+  claim if options.chosen_format() is :ppm { svg_file.write_svg never called }
 
   // The name comes first, so that nobody waits for the search to hear of a mistake in it.
   destination = prepare_destination(options)
@@ -135,7 +135,7 @@ fn make_card(options: Options) {
   shots = thin_out(film.shots(), options.interval)
   match destination {
     :svg(path) => {
-      movie.write_svg(film, shots, options.width, path)
+      svg_file.write_svg(film, shots, options.width, path)
       seconds = F64(shots.size) / F64(frames_per_second)
       tell("Wrote a film of {seconds.to_fixed(2)} seconds.")
     }
