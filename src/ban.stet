@@ -4,21 +4,24 @@ import ./belongings { Belonging }
 import ./canvas { Canvas }
 import ./crossing { duration }
 import ./film { Film }
-import ./geometry { circle, ease, plate, xy }
+import ./geometry { circle, ease, xy }
+import ./layout { band, below_card, card_width, heading_bottom, key_top }
 import ./lettering { write }
 import ./palette { green, navy, paper, red, white }
 import ./panel { Panel, ring_radius }
 
-pub const sign_center = xy(600.0, 322.0)
+const center_line = card_width / 2.0
+pub const sign_center = xy(center_line, 322.0)
 pub const sign_radius = 200.0
 
 // Draws over the finished card, this many seconds into the ending.
 pub fn draw_ban(edit canvas: Canvas, film: Film, seconds: F64) {
   claim before draw_sign(_, item, _, _) { item == film.banned }
 
+  // The heading stays as it is, the panels fade to a trace, and the key goes altogether.
   growth = ease(seconds, 0.5, 1.7)
-  canvas.fill(plate(-200.0, 78.0, 1400.0, 860.0), paper.faded(0.94 * growth))
-  canvas.fill(plate(-200.0, 860.0, 1400.0, 1100.0), paper.faded(growth))
+  canvas.fill(band(heading_bottom, key_top), paper.faded(0.94 * growth))
+  canvas.fill(band(key_top, below_card), paper.faded(growth))
 
   center = Panel.upper.ring_center(film, duration).toward(sign_center, growth)
   radius = ring_radius + (sign_radius - ring_radius) * growth
@@ -27,7 +30,7 @@ pub fn draw_ban(edit canvas: Canvas, film: Film, seconds: F64) {
   })
 
   if seconds >= 2.2 {
-    write(edit canvas, "NO {film.banned.plural}", xy(600.0, 604.0), 64.0, navy, :center)
+    write(edit canvas, "NO {film.banned.plural}", xy(center_line, 604.0), 64.0, navy, :center)
   }
 
   if seconds >= 3.0 { draw_small_print(edit canvas, film) }
@@ -51,16 +54,16 @@ fn draw_small_print(edit canvas: Canvas, film: Film) {
 
   others = film.verdict.crowd.size - 1
   assurance = "WE ALSO TRIED REMOVING EACH OF THE OTHER {others} PASSENGERS. IT DID NOT HELP."
-  write(edit canvas, assurance, xy(600.0, 676.0), 15.0, navy, :center)
+  write(edit canvas, assurance, xy(center_line, 676.0), 15.0, navy, :center)
 
-  write(edit canvas, "STILL PERMITTED", xy(600.0, 728.0), 13.0, green, :center)
+  write(edit canvas, "STILL PERMITTED", xy(center_line, 728.0), 13.0, green, :center)
   permitted = Belonging.all.filter(item => item != film.banned)
   for at, item in permitted {
-    center = xy(600.0 + 104.0 * (F64(at) - F64(permitted.size - 1) / 2.0), 792.0)
+    center = xy(center_line + 104.0 * (F64(at) - F64(permitted.size - 1) / 2.0), 792.0)
     canvas.disc(center, 41.0, white)
     canvas.outline(circle(center, 41.0), 5.0, green)
     canvas.placed(center, 4.2, 0.0, (edit pen) => item.draw(edit pen))
   }
 
-  write(edit canvas, "THANK YOU FOR YOUR COOPERATION.", xy(600.0, 872.0), 13.0, navy, :center)
+  write(edit canvas, "THANK YOU FOR YOUR COOPERATION.", xy(center_line, 872.0), 13.0, navy, :center)
 }

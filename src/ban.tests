@@ -1,5 +1,5 @@
 import ./card { draw_frame }
-import ./geometry { Point }
+import ./geometry { Point, plate }
 import ./looking { share_shown, shows_only }
 import ./samples { sample_film }
 
@@ -13,10 +13,10 @@ fn last_frame(banned: Belonging) -> Canvas {
 }
 
 fn shows_line(frame: Canvas, text: Str, y: F64, height: F64, color: canvas.Color) -> Bool {
-  band = plate(0.0, y - 0.7 * height, 1200.0, y + 0.7 * height)
+  strip = plate(0.0, y - 0.7 * height, 1200.0, y + 0.7 * height)
   shows_only(
     frame,
-    band,
+    strip,
     paper,
     (edit pen) => write(edit pen, text, xy(600.0, y), height, color, :center),
     show_through,

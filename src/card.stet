@@ -1,9 +1,10 @@
-// A whole frame: the heading, the two panels and the key. The card is 1200 units by 900.
+// A whole frame: the heading, the two panels and the key.
 import ./ban { draw_ban }
 import ./canvas { Canvas, Rows, every_row, ppm_header, ppm_size }
 import ./figure { draw_shoe }
 import ./film { Film, Shot, frames_per_second }
-import ./geometry { circle, plate, xy }
+import ./geometry { circle, xy }
+import ./layout { above_card, band, below_card, card_height, card_width, heading_bottom }
 import ./lettering { write }
 import ./palette { navy, paper, red, white }
 import ./panel { Panel, draw_dashed_ring }
@@ -12,6 +13,9 @@ import ./scene { exaggeration }
 // In pixels. The upper limit is that of an 8K screen, and keeps a frame within memory.
 pub type Width = Int where 4 <= it <= 7680
 
+// In pixels. A picture has the card's shape, rounded down to a whole row.
+fn height_for(width: Width) -> Size { width * 3 / 4 }
+
 // This many rows are close enough together to cross whatever tells one film's frame from another's.
 const rows_to_compare = 48
 
@@ -19,43 +23,43 @@ pub fn draw_frame(film: Film, shot: Shot, width: Width, rows: Rows = every_row) 
     uses nothing {
   claim before Panel.draw(_, _, _, tick) { tick == shot.tick }
 
-  var canvas = Canvas(width, width * 3 / 4, rows)
+  var canvas = Canvas(width, height_for(width), rows)
   canvas.placed(
     xy(0.0, 0.0),
-    F64(width) / 1200.0,
+    F64(width) / card_width,
     0.0,
     (edit pen) => draw_card(edit pen, film, shot),
   )
   canvas
 }
 
-pub fn frame_header(width: Width) -> Text { ppm_header(width, width * 3 / 4) }
+pub fn frame_header(width: Width) -> Text { ppm_header(width, height_for(width)) }
 
 // In bytes, as a PPM.
-pub fn frame_size(width: Width) -> Int { ppm_size(width, width * 3 / 4) }
+pub fn frame_size(width: Width) -> Int { ppm_size(width, height_for(width)) }
 
 // Whether a PPM is this frame. To be much quicker than drawing it, this only compares evenly spaced
 // rows, which shift as the film goes on.
 pub fn is_frame_of(ppm: [u8], film: Film, shot: Shot, width: Width) -> Bool uses nothing {
-  rows = Rows { step: max(1, width * 3 / 4 / rows_to_compare), including: shot.tick }
+  rows = Rows { step: max(1, height_for(width) / rows_to_compare), including: shot.tick }
   draw_frame(film, shot, width, rows).agrees_with(ppm)
 }
 
 // An SVG that plays these shots. It's made by the same drawing as the frames.
 pub fn draw_svg(film: Film, shots: [Shot], width: Width) -> Text uses nothing {
-  var canvas = Canvas.filming(1200.0, 900.0)
+  var canvas = Canvas.filming(card_width, card_height)
   for shot in shots {
     draw_card(edit canvas, film, shot)
     canvas.end_frame()
   }
 
-  canvas.svg(width, width * 3 / 4, "Do Not Be This Passenger", F64(frames_per_second))
+  canvas.svg(width, height_for(width), "Do Not Be This Passenger", F64(frames_per_second))
 }
 
 fn draw_card(edit canvas: Canvas, film: Film, shot: Shot) {
   claim before Panel.draw(_, _, _, tick) { tick == shot.tick }
 
-  canvas.fill(plate(-200.0, -200.0, 1400.0, 1100.0), paper)
+  canvas.fill(band(above_card, below_card), paper)
   draw_heading(edit canvas, film)
   for panel in Panel.all { panel.draw(edit canvas, film, shot.tick) }
   draw_key(edit canvas, film, shot)
@@ -65,7 +69,7 @@ fn draw_card(edit canvas: Canvas, film: Film, shot: Shot) {
 }
 
 fn draw_heading(edit canvas: Canvas, film: Film) {
-  canvas.fill(plate(-200.0, -200.0, 1400.0, 78.0), navy)
+  canvas.fill(band(above_card, heading_bottom), navy)
   write(edit canvas, "DO NOT BE THIS PASSENGER", xy(26.0, 39.0), 37.0, white)
   write(edit canvas, "FOOTBRIDGE SAFETY CARD", xy(1178.0, 27.0), 12.5, white, :right)
   edition = "CROWD {film.verdict.crowd_number + 1}, PASSENGER {film.verdict.culprit + 1}"

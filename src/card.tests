@@ -1,7 +1,7 @@
 import ./ban { sign_center, sign_radius }
 import ./belongings
 import ./crossing { duration }
-import ./geometry { Plate, direction }
+import ./geometry { Plate, direction, plate }
 import ./inquiry { Sample }
 import ./looking { count_in, count_where, shows_only, worst_difference }
 import ./palette { green, orange }
