@@ -16,6 +16,18 @@ const shirts: List<u32> = [
 
 pub const trousers = rgb(0x53657c)
 
+// These measurements are shared with an SVG's puppets.
+pub const leg_thickness = 2.7
+pub const arm_thickness = 2.1
+
+// A shoe is a line with round ends, from the heel to the toe. They're measured from the ankle.
+pub const heel = xy(-0.6, 0.0)
+pub const toe = xy(2.6, 0.2)
+pub const shoe_thickness = 3.6
+
+// From the feet. It's a little to the right, since that's where a belonging is held.
+pub const figure_middle = xy(3.0, -15.0)
+
 pub fn skin_of(ticket: Size) -> Color { rgb(skins[ticket % skins.size]) }
 
 pub fn shirt_of(ticket: Size) -> Color { rgb(shirts[ticket % shirts.size]) }
@@ -52,14 +64,14 @@ pub fn draw_figure(edit canvas: Canvas, walker: Walker, deck: Deck, carrying: Be
 
   pose = Pose(walker, deck)
   for side in [-1.0, 1.0] {
-    canvas.line(pose.hip(side), pose.foot(side), 2.7, trousers)
+    canvas.line(pose.hip(side), pose.foot(side), leg_thickness, trousers)
     draw_shoe(edit canvas, pose.foot(side), walker.is_in_step())
   }
 
   canvas.placed(pose.hips(), 1.0, 0.03 * pose.weight + pose.rocking(), (edit pen) => {
     for side in [-1.0, 1.0] {
       hand = hand_of(side, pose.waddle, pose.reach, carrying)
-      pen.line(xy(side * 2.8, -8.2), hand, 2.1, shirt_of(walker.ticket))
+      pen.line(shoulder_of(side), hand, arm_thickness, shirt_of(walker.ticket))
       pen.disc(hand, 1.2, skin_of(walker.ticket))
     }
 
@@ -68,8 +80,11 @@ pub fn draw_figure(edit canvas: Canvas, walker: Walker, deck: Deck, carrying: Be
 }
 
 pub fn draw_shoe(edit canvas: Canvas, ankle: Point, is_in_step: Bool) {
-  canvas.line(ankle.plus(xy(-0.6, 0.0)), ankle.plus(xy(2.6, 0.2)), 3.6, shoe_color(is_in_step))
+  canvas.line(ankle.plus(heel), ankle.plus(toe), shoe_thickness, shoe_color(is_in_step))
 }
+
+// From the hips.
+pub fn shoulder_of(side: F64) -> Point { xy(side * 2.8, -8.2) }
 
 // From the hips. Arms swing on a walk, and go out for balance in a waddle.
 pub fn hand_of(side: F64, waddle: F64, reach: F64, carrying: Belonging?) -> Point {

@@ -95,16 +95,12 @@ pub fn Canvas.limb(edit self, points: [Point], thickness: F64, color: Color) {
   @close()
 }
 
-// Lines that move by whole units, each with a round-ended head where it starts. The heads take no
-// room in the file: they're the same lines again, dashed so that only a first dot of each is left.
-pub fn Canvas.pins(
-  edit self,
-  pins: [[Point; 2]],
-  thickness: F64,
-  color: Color,
-  head: Plate,
-  head_color: Color,
-) {
+// A level line with round ends. `left` and `right` are measured from the start of its pin.
+pub data PinHead { left: F64, right: F64, thickness: F64, color: Color }
+
+// Lines that move by whole units, each with a head where it starts. The heads take no room in the
+// file: they're the same lines again, dashed so that only a first dot of each is left.
+pub fn Canvas.pins(edit self, pins: [[Point; 2]], thickness: F64, color: Color, head: PinHead) {
   require @is_filming
 
   var outline = Outline(0)
@@ -116,11 +112,10 @@ pub fn Canvas.pins(
   @close()
   @close()
 
-  @open("g {@stroke(head_color, 2.0 * head.radius)} stroke-dasharray=\".01 999\"")
-  (first, last) = (head.low.x + head.radius, head.high.x - head.radius)
+  @open("g {@stroke(head.color, head.thickness)} stroke-dasharray=\".01 999\"")
   shares: List<F64> = if @is_close_up() { [0.0, 0.33, 0.67, 1.0] } else { [0.1, 0.9] }
   for share in shares {
-    x = first + (last - first) * share
+    x = head.left + (head.right - head.left) * share
     @open("use xlink:href=\"{link}\" x=\"{numeral(@placement.size_of(x), 1)}\"")
     @close()
   }

@@ -7,7 +7,7 @@ import ./film { Film, Tick }
 import ./geometry { Point, circle, direction, ease, plate, xy }
 import ./lettering { write }
 import ./palette { green, grey, navy, orange, red, white }
-import ./scene { Spot, draw_lane, draw_scene, feet_of, ground }
+import ./scene { Spot, draw_lane, draw_scene, ground, middle_of }
 import ./walker { Walker }
 
 pub table Panel | top: F64 | color: Color | light: Color {
@@ -112,7 +112,7 @@ fn Panel.subject(self, film: Film, tick: Tick) -> Point {
     :lower => ghost(film, tick)
   }
 
-  feet_of(culprit, crossing.deck).plus(xy(3.0, -15.0))
+  middle_of(culprit, crossing.deck)
 }
 
 // The views are lined up for as long as there's any slow motion to come.

@@ -7,6 +7,7 @@ import ./inquiry { Sample }
 import ./looking { color_under, count_in, share_shown, shows_only }
 import ./player { Mark, Player }
 import ./samples { sample_film }
+import ./scene { feet_of }
 
 test "the lower view keeps the whole crowd in sight as it arrives, unless it's held back" {
   set_time_limit(120s)

@@ -1,17 +1,22 @@
 // The simpler figures of an SVG. Six hundred whole ones would be too much to store or to play, so
 // each is a stiff body that rocks, and a whole lane shares one drawing of its legs.
 import ./belongings { Belonging, carried_by }
-import ./canvas { Canvas, Color }
+import ./canvas { Canvas, Color, PinHead }
 import ./deck { Deck }
-import ./figure { Pose, draw_trunk, hand_of, shirt_of, shoe_color, skin_of, trousers }
-import ./geometry { Point, plate, xy }
+import ./figure {
+  Pose, arm_thickness, draw_trunk, hand_of, heel, leg_thickness, shirt_of, shoe_color,
+  shoe_thickness, shoulder_of, skin_of, toe, trousers,
+}
+import ./geometry { Point }
 import ./palette { navy, orange }
-import ./scene { feet_of }
+import ./scene { feet_of, middle_of }
 import ./walker { Walker }
 
 // All of a figure, and of what it carries, is this near to its middle.
-const middle = xy(3.0, -15.0)
 const reach = 24.0
+
+// In a close-up, a sleeve is drawn over a bare arm, and has to hide it.
+const sleeve_thickness = 2.4
 
 // Draws people who are in one lane.
 pub fn draw_puppets(
@@ -36,7 +41,7 @@ pub fn draw_puppets(
   // A lane keeps one speed, so there's little to record about places that are measured from it.
   last = walkers.last() else return
   origin = feet_of(last, Deck {})
-  seen = walkers.filter(walker => canvas.can_see(feet_of(walker, deck).plus(middle), reach))
+  seen = walkers.filter(walker => canvas.can_see(middle_of(walker, deck), reach))
   canvas.piece("lane", origin, (edit pen) => {
     for is_in_step in [false, true] {
       wearers = seen.filter(walker => walker.is_in_step() == is_in_step)
@@ -58,7 +63,9 @@ fn draw_legs(edit canvas: Canvas, walkers: [Walker], deck: Deck, origin: Point, 
     }
   }
 
-  canvas.pins(legs, 2.7, trousers, plate(-2.4, -1.8, 4.4, 1.8, 1.8), shoes)
+  // Each leg is a pin, and its head is the figure's shoe, laid level.
+  shoe = PinHead { left: heel.x, right: toe.x, thickness: shoe_thickness, color: shoes }
+  canvas.pins(legs, leg_thickness, trousers, shoe)
 }
 
 // The arms don't swing and the body doesn't rock on a walk, so neither costs anything until the
@@ -70,15 +77,15 @@ fn draw_body(edit canvas: Canvas, walker: Walker, deck: Deck, origin: Point, car
   hips = feet_of(walker, deck).minus(origin).plus(pose.hips())
   name = "passenger-{walker.ticket}"
   canvas.joint(name, hips, pose.rocking(), (edit pen) => {
-    (left, right) = (xy(-2.8, -8.2), xy(2.8, -8.2))
+    (left, right) = (shoulder_of(-1.0), shoulder_of(1.0))
     hands = [-1.0, 1.0].map(side => hand_of(side, pose.waddle, 0.0, carrying))
     arms = [hands[0], left, right, hands[1]]
     if pen.is_close_up() {
-      pen.limb(arms, 2.1, skin_of(walker.ticket))
+      pen.limb(arms, arm_thickness, skin_of(walker.ticket))
       sleeves = [left.toward(hands[0], 0.7), left, right, right.toward(hands[1], 0.7)]
-      pen.limb(sleeves, 2.4, shirt_of(walker.ticket))
+      pen.limb(sleeves, sleeve_thickness, shirt_of(walker.ticket))
     } else {
-      pen.limb(arms, 2.1, shirt_of(walker.ticket))
+      pen.limb(arms, arm_thickness, shirt_of(walker.ticket))
     }
 
     pen.still(name, (edit trunk) => draw_trunk(edit trunk, walker.ticket, carrying))

@@ -1,5 +1,6 @@
 import ./crowd
-import ./figure { draw_figure }
+import ./figure { draw_figure, figure_middle }
+import ./geometry { plate, xy }
 import ./palette
 import ./looking { count_in, count_where, share_shown }
 import ./player { Player }
@@ -59,7 +60,7 @@ test "nothing of a figure is so far out that it could be missed at the edge of a
     for phase in [0.0, 1.57, 3.14, 4.71] {
       walker = at_midspan(0, phase, 0.0)
       var picture = Canvas(80, 80)
-      picture.placed(xy(40.0, 40.0).minus(middle), 1.0, 0.0, (edit pen) => {
+      picture.placed(xy(40.0, 40.0).minus(figure_middle), 1.0, 0.0, (edit pen) => {
         draw_figure(edit pen, walker, deck, item)
       })
 

@@ -4,7 +4,7 @@ import ./belongings { Belonging, carried_by }
 import ./canvas { Canvas, Color, rgb }
 import ./crossing { Crossing, calm_sway }
 import ./deck { Deck, share_at, span }
-import ./figure { draw_figure }
+import ./figure { draw_figure, figure_middle }
 import ./geometry { Point, plate, xy }
 import ./lettering { write }
 import ./palette { green, navy, red, white }
@@ -31,6 +31,8 @@ fn underfoot(position: F64, across: F64, deck: Deck) -> Point {
 pub fn feet_of(walker: Walker, deck: Deck) -> Point {
   underfoot(walker.position, (F64(walker.lane) - F64(lanes - 1) / 2.0) * lane_width + 2.0, deck)
 }
+
+pub fn middle_of(walker: Walker, deck: Deck) -> Point { feet_of(walker, deck).plus(figure_middle) }
 
 // A round patch of light on the ground. People stand in front of it, so it dims none of them.
 pub data Spot { center: Point, radius: F64, color: Color }
