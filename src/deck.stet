@@ -3,7 +3,7 @@
 import math { tau }
 
 pub const span = 40.0
-pub const tick = 0.04               // The time that one step of the simulation covers.
+pub const seconds_per_tick = 0.04   // A tick is one step of the simulation.
 pub const natural_rate = 0.9 * tau  // In radians a second, and close to that of a stride.
 
 const mass = 22_000.0
@@ -31,9 +31,9 @@ pub fn Deck.pushed(self, force: F64) -> Deck {
     result.offset == 0.0 and result.velocity == 0.0
   }
 
-  halfway = @offset + @velocity * tick / 2.0
+  halfway = @offset + @velocity * seconds_per_tick / 2.0
   spring = natural_rate * natural_rate * halfway
   friction = 2.0 * damping_ratio * natural_rate * @velocity
-  velocity = @velocity + (force / mass - spring - friction) * tick
-  Deck { offset: halfway + velocity * tick / 2.0, velocity }
+  velocity = @velocity + (force / mass - spring - friction) * seconds_per_tick
+  Deck { offset: halfway + velocity * seconds_per_tick / 2.0, velocity }
 }

@@ -7,7 +7,7 @@ test "the middle moves most, and the banks not at all" {
 fn shaken_at(frequency: F64) -> F64 {
   var deck = Deck {}
   for step in 0..1500 {
-    deck = deck.pushed(100.0 * (tau * frequency * tick * F64(step)).sin())
+    deck = deck.pushed(100.0 * (tau * frequency * seconds_per_tick * F64(step)).sin())
   }
 
   deck.sway()

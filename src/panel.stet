@@ -2,7 +2,7 @@
 import math { tau }
 import ./canvas { Canvas, Color, rgb }
 import ./crossing { Crossing, duration }
-import ./deck { span }
+import ./deck { seconds_per_tick, span }
 import ./film { Film, Tick }
 import ./geometry { Point, circle, direction, ease, plate, xy }
 import ./lettering { write }
@@ -101,7 +101,8 @@ fn shared_camera(film: Film, tick: Tick) -> Point {
 // The culprit, where he would have been in the lower crowd.
 fn ghost(film: Film, tick: Tick) -> Walker {
   start = film.verdict.crowd[film.verdict.culprit]
-  Walker { ..start, position: start.position + start.speed * deck.tick * F64(tick) }
+  metres_per_tick = start.speed * seconds_per_tick
+  Walker { ..start, position: start.position + metres_per_tick * F64(tick) }
 }
 
 // The middle of the culprit, or in the lower panel, of the gap where he would have been.

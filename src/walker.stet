@@ -1,6 +1,6 @@
 // One person on foot. A walker is told about the deck and never about another walker, so the sway
 // is the only thing that can bring two people into step.
-import ./deck { Deck, natural_rate, share_at, span, tick }
+import ./deck { Deck, natural_rate, share_at, span, seconds_per_tick }
 
 pub const lanes = 10
 pub type Lane = Int where 0 <= it < lanes
@@ -52,7 +52,9 @@ pub fn Walker.push(self, deck: Deck) -> F64 {
 // toward the moments when it moves their way, which are the moments that push it hardest.
 pub fn Walker.stepped(self, deck: Deck) -> Walker {
   // Someone who feels no sway keeps their own cadence, and no sway changes who they are.
-  claim if @sway_underfoot(deck) <= 0.008 { identical(result.phase, @phase + @cadence * tick) }
+  claim if @sway_underfoot(deck) <= 0.008 {
+    identical(result.phase, @phase + @cadence * seconds_per_tick)
+  }
 
   // Nobody falls into step, or gets any nearer to it, without feeling more than 8 mm of sway.
   claim if result.is_in_step() and not @is_in_step() { @sway_underfoot(deck) > 0.008 }
@@ -83,12 +85,15 @@ pub fn Walker.stepped(self, deck: Deck) -> Walker {
   }
 
   pace = if @has_arrived() { 1.0 } else { traffic_pace(deck) }
-  prove if 0.0 <= @speed <= 2.0 and not deck.sway().is_nan() { 0.0 <= @speed * pace * tick <= 1.0 }
+  prove if 0.0 <= @speed <= 2.0 and not deck.sway().is_nan() {
+    0.0 <= @speed * pace * seconds_per_tick <= 1.0
+  }
+
   Walker {
     ..self,
-    position: @position + @speed * pace * tick,
-    phase: @phase + rate * tick,
-    unison: @unison + (agreement - @unison) * tick / settling_time,
+    position: @position + @speed * pace * seconds_per_tick,
+    phase: @phase + rate * seconds_per_tick,
+    unison: @unison + (agreement - @unison) * seconds_per_tick / settling_time,
   }
 }
 

@@ -7,7 +7,7 @@ fn standing_at(position: F64, phase: F64) -> Walker {
 
 // A deck that a machine swings by this much.
 fn swung(sway: F64, step: Int) -> Deck {
-  angle = natural_rate * tick * F64(step)
+  angle = natural_rate * seconds_per_tick * F64(step)
   Deck { offset: -sway * angle.cos(), velocity: sway * natural_rate * angle.sin() }
 }
 
