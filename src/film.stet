@@ -10,6 +10,14 @@ pub const frames_per_second = 20
 const opening_frames = 40  // The crowd holds still while the viewer finds the red circle.
 const ending_seconds = 6
 
+// The introduction lasts until he's this many metres onto the bridge, so that there's time to read
+// its caption even if he starts in the front row.
+const boarded_metres = 5.0
+
+// By this tick, over half of the lower crowd has arrived, so the upper one looks stranded. It's
+// also late enough to give the swinging a few seconds of its own, in a crowd that's slow to tip.
+const stranded_tick = 1000
+
 pub type Tick = Int where 0 <= it <= duration
 
 pub type Film {
@@ -60,11 +68,11 @@ pub fn Film.act_at(self, tick: Tick) -> Act {
 
   upper = @upper[tick]
   if upper.was_wild() {
-    return if tick < 1000 { :swinging } else { :stranded }
+    return if tick < stranded_tick { :swinging } else { :stranded }
   }
 
   if upper.most_in_step > 0 { return :spreading }
-  if upper.walkers[@verdict.culprit].position > 5.0 { :boarding } else { :introduction }
+  if upper.walkers[@verdict.culprit].position > boarded_metres { :boarding } else { :introduction }
 }
 
 // The slow motion ends here.

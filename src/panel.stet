@@ -20,6 +20,20 @@ const view_middle = xy(480.0, 210.0)
 const lens_middle = xy(1060.0, 160.0)
 const lens_radius = 104.0
 const lens_zoom = 2.4
+
+// A view shows 48 m of the path. The crowd is 28 m long, and walks at about 1.4 m a second. Both
+// views pan this many metres to the middle of the bridge, so they open on the whole queue.
+const approach_metres = 28.0
+const approach_start_tick = -40.0  // Before the first, so that they're moving when the crowd is.
+const approach_end_tick = 440.0    // By now the last row has come within sight of the middle.
+
+// The lower view goes on this many metres, to have the whole crowd in it when they've all arrived.
+const following_metres = 37.0
+
+// A pan starts gently, so this is some 200 ticks before the front row would walk out of sight.
+const following_start_tick = 560.0
+
+// If that pan was held back until the slow motion ended, it makes up the ground without a jump.
 const catching_up_ticks = 120
 
 pub fn Panel.draw(self, edit canvas: Canvas, film: Film, tick: Tick) {
@@ -85,7 +99,8 @@ fn Panel.camera(self, film: Film, tick: Tick) -> Point {
     :upper => shared_camera(film, parting)
     :lower => {
       catching_up = ease(F64(tick), F64(parting), F64(parting + catching_up_ticks))
-      following = ground(span / 2.0 + 37.0 * ease(F64(tick), 560.0, F64(duration)), 0.0)
+      progress = ease(F64(tick), following_start_tick, F64(duration))
+      following = ground(span / 2.0 + following_metres * progress, 0.0)
       shared = shared_camera(film, tick)
       xy(max(shared.x, shared.toward(following, catching_up).x), 0.0)
     }
@@ -95,7 +110,8 @@ fn Panel.camera(self, film: Film, tick: Tick) -> Point {
 // It stops at the middle of the bridge, unless the dashed ring would walk out of sight.
 fn shared_camera(film: Film, tick: Tick) -> Point {
   onward = max(0.0, ghost(film, tick).position - span)
-  ground(span / 2.0 - 28.0 * (1.0 - ease(F64(tick), -40.0, 440.0)) + onward, 0.0)
+  progress = ease(F64(tick), approach_start_tick, approach_end_tick)
+  ground(span / 2.0 - approach_metres * (1.0 - progress) + onward, 0.0)
 }
 
 // The culprit, where he would have been in the lower crowd.
