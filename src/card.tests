@@ -5,12 +5,9 @@ import ./geometry { Plate, direction, plate }
 import ./inquiry { Sample }
 import ./looking { count_in, count_where, shows_only, worst_difference }
 import ./palette { green, orange }
-import ./panel { ring_radius }
+import ./panel { ring_radius, view_of }
 import ./player { Player }
 import ./samples { sample_film }
-
-const upper_view = plate(24.0, 138.0, 938.0, 464.0)
-const lower_view = plate(24.0, 526.0, 938.0, 852.0)
 
 // Only a fern has this green. Its fronds are so fine that few pixels have exactly their ink.
 fn leaves_in(frame: Canvas, area: Plate) -> Int {
@@ -23,7 +20,7 @@ test "the red circle follows the fern, and shoes turn orange only above" {
   for tick in [0, 300, 700, 900, duration] {
     frame = draw_frame(film, Shot { tick }, 1200)
     center = Panel.upper.ring_center(film, tick)
-    expect upper_view.distance(center) < -ring_radius
+    expect view_of(:upper).distance(center) < -ring_radius
     for angle in 0..6 {
       expect count_in(
         frame,
@@ -33,13 +30,13 @@ test "the red circle follows the fern, and shoes turn orange only above" {
     }
 
     leaves = leaves_in(frame, circle(center, ring_radius))
-    expect leaves > 0 and leaves_in(frame, upper_view) == leaves
+    expect leaves > 0 and leaves_in(frame, view_of(:upper)) == leaves
     expect leaves_in(frame, plate(956.0, 148.0, 1164.0, 356.0)) > 10
     expect leaves_in(frame, plate(0.0, 480.0, 1200.0, 860.0)) == 0
 
-    shoes = count_in(frame, upper_view, orange)
+    shoes = count_in(frame, view_of(:upper), orange)
     expect if tick <= 300 { shoes == 0 } else { shoes > 1000 }
-    expect count_in(frame, lower_view, orange) == 0
+    expect count_in(frame, view_of(:lower), orange) == 0
   }
 }
 

@@ -1,7 +1,7 @@
-import ./crowd
+import ./samples { at_midspan }
 
 // The pixels of a passenger at midspan that have this color.
-fn pixels_of(color: Color, walker: Walker, deck: Deck, carrying: Belonging?) -> List<Point> {
+fn find_pixels(color: Color, walker: Walker, deck: Deck, carrying: Belonging?) -> List<Point> {
   var picture = Canvas(100, 80), found = List<Point>()
   picture.placed(
     xy(50.0, 75.0),
@@ -18,21 +18,17 @@ fn pixels_of(color: Color, walker: Walker, deck: Deck, carrying: Belonging?) -> 
   found
 }
 
-fn at_midspan(ticket: Size, phase: F64, unison: F64) -> Walker {
-  Walker { ..crowd.gather(1, 0)[0], ticket, phase, unison, position: 20.0 }
-}
-
 test "shoes are orange on those in step, and nothing else is" (ticket: u8, carrying: Belonging?) {
   deck = Deck { offset: each(0.0, 0.2) }
-  expect pixels_of(orange, at_midspan(ticket, F64(ticket), 0.2), deck, carrying).is_empty()
+  expect find_pixels(orange, at_midspan(ticket, F64(ticket), 0.2), deck, carrying).is_empty()
 
-  shoes = pixels_of(orange, at_midspan(ticket, F64(ticket), 0.9), deck, carrying)
+  shoes = find_pixels(orange, at_midspan(ticket, F64(ticket), 0.9), deck, carrying)
   expect shoes.size > 30 and shoes.all(pixel => pixel.y > 55.0)
 }
 
 test "feet go wide on a swinging deck" {
   walker = at_midspan(0, 90.0.to_radians(), 0.9)
-  calm = geometry.bounds(pixels_of(orange, walker, Deck {}, none), 0.0)
-  wild = geometry.bounds(pixels_of(orange, walker, Deck { offset: 0.2 }, none), 0.0)
+  calm = geometry.bounds(find_pixels(orange, walker, Deck {}, none), 0.0)
+  wild = geometry.bounds(find_pixels(orange, walker, Deck { offset: 0.2 }, none), 0.0)
   expect wild.high.x - wild.low.x > 1.8 * (calm.high.x - calm.low.x)
 }

@@ -2,10 +2,17 @@ import ./belongings { Belonging, carried_by }
 import ./card { draw_frame }
 import ./figure { draw_figure }
 import ./film { Shot }
+import ./geometry { Plate }
 import ./inquiry { Sample }
 import ./looking { color_under, count_in, share_shown, shows_only }
 import ./samples { sample_film }
 import ./scene { feet_of }
+
+// The part of the card where a panel's scene shows, clear of its frame and its caption.
+pub table view_of(panel: Panel) -> Plate {
+  :upper => plate(24.0, 138.0, 938.0, 464.0)
+  :lower => plate(24.0, 526.0, 938.0, 852.0)
+}
 
 // Where a place in the scene appears on the card.
 pub fn on_card(panel: Panel, film: Film, tick: Tick, place: Point) -> Point {
@@ -38,9 +45,8 @@ test "the views are lined up until the slow motion ends, and neither jumps or lo
   }
 
   for panel in Panel.all {
-    view = plate(24.0, panel.top + 46.0, 938.0, panel.top + 372.0)
     for tick in 1..=duration {
-      expect view.distance(panel.ring_center(film, tick)) < -ring_radius - 4.0
+      expect view_of(panel).distance(panel.ring_center(film, tick)) < -ring_radius - 4.0
       expect 0.0 <= panel.camera(film, tick).x - panel.camera(film, tick - 1).x < 6.0
     }
   }
@@ -58,8 +64,7 @@ test "the red circle is around him, and in view, at every tick" {
       expect part.minus(center).length() < ring_radius - 5.0
     }
 
-    expect plate(24.0, 138.0, 938.0, 464.0).distance(Panel.upper.ring_center(film, tick))
-      < -ring_radius
+    expect view_of(:upper).distance(Panel.upper.ring_center(film, tick)) < -ring_radius
   }
 }
 
@@ -167,8 +172,7 @@ test "each panel shows its own people, where and as they are at that tick" {
   for tick in [300, 680, 900, duration] {
     frame = draw_frame(film, Shot { tick }, 1200)
     for (panel, now) in [(Panel.upper, film.upper[tick]), (Panel.lower, film.lower[tick])] {
-      view = plate(24.0, panel.top + 46.0, 938.0, panel.top + 372.0)
-      share = share_shown(frame, view, (edit blank) => {
+      share = share_shown(frame, view_of(panel), (edit blank) => {
         for walker in now.walkers.sorted_by(walker => walker.lane) {
           carrying = carried_by(walker.ticket, film.verdict.culprit, :umbrella)
           blank.placed(

@@ -1,15 +1,11 @@
-import ./crowd
 import ./figure { draw_figure, figure_middle }
 import ./geometry { plate, xy }
 import ./palette
 import ./looking { count_in, count_where, share_shown }
 import ./player { Player }
+import ./samples { at_midspan }
 
 const whole = plate(0.0, 0.0, 200.0, 160.0)
-
-fn at_midspan(ticket: Size, phase: F64, unison: F64) -> Walker {
-  Walker { ..crowd.gather(1, 0)[0], ticket, phase, unison, position: 20.0 }
-}
 
 // Runs `draw` four times life size, with this walker's feet at the foot of the picture.
 fn close_up(edit canvas: Canvas, walker: Walker, deck: Deck, draw: fn(edit Canvas)) {

@@ -20,15 +20,15 @@ fn picture_of(crossing: Crossing) -> Canvas {
   picture
 }
 
-fn pixels_of(color: Color, crossing: Crossing) -> Int {
+fn count_pixels(color: Color, crossing: Crossing) -> Int {
   count_in(picture_of(crossing), plate(0.0, 0.0, 900.0, 330.0), color)
 }
 
 test "the shoes of a crowd in step show through it, and nothing else is orange" {
   on_bridge =
     crowd.gather(1, 0).map(walker => Walker { ..walker, position: walker.position + 34.0 })
-  expect pixels_of(orange, Crossing(on_bridge)) == 0
-  expect pixels_of(orange, Crossing(on_bridge.map(walker => Walker { ..walker, unison: 1.0 })))
+  expect count_pixels(orange, Crossing(on_bridge)) == 0
+  expect count_pixels(orange, Crossing(on_bridge.map(walker => Walker { ..walker, unison: 1.0 })))
     > 2000
 }
 
@@ -63,6 +63,6 @@ test "the planks and the cables swing with the deck, eight times as far as it do
 }
 
 test "red arrows mark a deck that swings, and not a calm one" {
-  expect pixels_of(red, swung_to(0.15)) > 500
-  expect pixels_of(red, crossing.after(crowd.gather(1, 0)[..40], 500)) == 0
+  expect count_pixels(red, swung_to(0.15)) > 500
+  expect count_pixels(red, crossing.after(crowd.gather(1, 0)[..40], 500)) == 0
 }
