@@ -1,6 +1,7 @@
 #!/bin/sh
 # Moves folders and links while the built program, $PROGRAM, is saving frames in them.
 set -eu
+. "$(dirname "$0")/helpers.sh"
 
 film='--seed 8 --width 160'
 other_film='--seed 8 --width 96 --every 100 --belonging teapot'
@@ -24,7 +25,7 @@ carry_on_and_exit() {
   code=0
   wait "$saving" || code=$?
   trap - EXIT
-  [ "$code" = "$1" ] || { echo "exit code $code, not $1: $(cat err)"; exit 1; }
+  [ "$code" = "$1" ] || fail "exit code $code, not $1"
 }
 
 for resume in '' --resume; do

@@ -1,43 +1,39 @@
 #!/bin/sh
 # Gives odd names to the built program, $PROGRAM. Only the built one runs under its limits.
 set -eu
+. "$(dirname "$0")/helpers.sh"
 
 film='--seed 8 --width 4 --every 100'
 "$PROGRAM" unbroken $film 2> err
 
 # Takes the folder, its name on the command line, and any more options.
-expect_film() {
+expect_frames_in() {
   folder=$1
   shift
-  "$PROGRAM" "$@" $film 2> "$top/err" || { echo "$*: $(cat "$top/err")"; exit 1; }
+  expect_exit 0 "$@" $film
   diff -r -x notes.txt "$folder" "$top/unbroken"
 }
 
-top=$PWD
 ln -s g link
 for resume in '' --resume; do
   for name in g/. g/./. g//. "$top/g/." link/.; do
     mkdir g
     echo keep > g/notes.txt
     : > g/frame-0500.ppm
-    expect_film g "$name" $resume
+    expect_frames_in g "$name" $resume
     [ "$(cat g/notes.txt)" = keep ]
     rm -r g
   done
 
-  expect_film new/film new/film/. $resume
-  (cd new/film && rm frame-0003.ppm && expect_film . ./. $resume)
+  expect_frames_in new/film new/film/. $resume
+  (cd new/film && rm frame-0003.ppm && expect_frames_in . ./. $resume)
   rm -r new
 done
 
 # Takes a name, and the part of it that has to be called no folder, in the only line that's printed.
 expect_in_the_way() {
-  code=0
-  "$PROGRAM" "$1" --seed 8 > out 2> err || code=$?
-  [ "$code" = 1 ] && [ ! -s out ] && [ "$(cat err)" = "passenger: \"$2\": it isn't a folder" ] || {
-    echo "$1: exit code $code: $(cat err)"
-    exit 1
-  }
+  expect_exit 1 "$1" --seed 8
+  [ "$(cat err)" = "passenger: \"$2\": it isn't a folder" ] || fail "$1"
 }
 
 echo keep > plain

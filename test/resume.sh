@@ -1,19 +1,9 @@
 #!/bin/sh
 # Resumes saves with the built program, $PROGRAM, in an empty folder.
 set -eu
+. "$(dirname "$0")/helpers.sh"
 
-expect_exit() {
-  expected=$1
-  shift
-  code=0
-  "$PROGRAM" "$@" > out 2> err || code=$?
-  [ "$code" = "$expected" ] || { echo "$*: exit code $code, not $expected: $(cat err)"; exit 1; }
-  [ ! -s out ]
-}
-
-expect_after_verdict() {
-  [ "$(tail -n +4 err | tr '\n' '|')" = "$1|" ] || { echo "expected $1, not: $(cat err)"; exit 1; }
-}
+expect_after_verdict() { [ "$(tail -n +4 err | tr '\n' '|')" = "$1|" ] || fail "it didn't end $1"; }
 
 # The inode and the time change if a file is written again.
 identify() { stat -c '%n %i %y' "$@"; }
@@ -48,7 +38,7 @@ diff -r stills unbroken
 expect_spared() {
   cp -R mine as-it-was
   expect_exit 1 mine --seed 8 --width "$2" --every 100 --resume
-  grep -q "\"$1\" isn't this film's" err
+  expect_said "\"$1\" isn't this film's"
   diff -r mine as-it-was
   rm -r mine/* as-it-was
 }
