@@ -48,5 +48,8 @@ tr '\n' ' ' < out | grep -q 'removes any frame-NNNN.ppm .* without asking'
 expect_exit 2
 expect_exit 2 frames --width 0
 expect_exit 2 frames --every 0
+expect_exit 2 frames --width 7681
+expect_said --width
 expect_exit 2 frames --belonging piano
+expect_said --belonging
 expect_exit 1 ending
